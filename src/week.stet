@@ -1,0 +1,58 @@
+// What the planner is given, and what it gives back. Times and lengths are in minutes.
+import ./spans { Span }
+import ./timeline { Timeline }
+
+pub data Task {
+  name: Text,
+  estimate: Int,
+  // The least work that one block may hold. Warm-up doesn't count toward it.
+  minimum: Int,
+  // Every block but the task's first begins with this.
+  warm_up: Int = 0,
+  needs_focus: Bool = false,
+  not_before: Int = 0,
+  due: Int,
+  // The working time that has to pass after the last block before the task counts as done.
+  review: Int = 0,
+  // The positions of the tasks that have to be done before this one starts.
+  after: List<Size> = [],
+} where 1 <= minimum <= estimate and warm_up >= 0 and review >= 0
+
+pub data Meeting { name: Text, span: Span, is_optional: Bool = false }
+
+// The time to plan, which may be more or less than seven days.
+pub data Week {
+  start: Int,
+  // The working hours from `start` to the last deadline, in order and apart.
+  hours: List<Span>,
+  meetings: List<Meeting>,
+  // A task comes after those that it waits for.
+  tasks: List<Task>,
+}
+
+// One sitting at a task, which is its warm-up and then its work.
+pub data Block { task: Size, start: Int, warm_up: Int, work: Int }
+
+pub fn Block.end(self) -> Int { @start + @warm_up + @work }
+
+// The working hours that no meeting takes.
+pub fn Week.gaps(self) -> List<Span> {
+  claim spans.are_apart(result)
+  claim every minute: Int { spans.covers(result, minute) == @is_free(minute) }
+
+  busy = @meetings.map(meeting => meeting.span)
+  spans.without(@hours, busy)
+}
+
+pub spec fn Week.is_free(self, minute: Int) -> Bool {
+  spans.covers(@hours, minute)
+    and not any meeting in @meetings { meeting.span.start <= minute < meeting.span.end }
+}
+
+// Reviews run on the `working` clock, since reviewers aren't in your meetings. Your own work runs
+// on the `free` one.
+pub data Clocks { working: Timeline, free: Timeline }
+
+pub fn Week.clocks(self) -> Clocks {
+  Clocks { working: Timeline(@hours), free: Timeline(@gaps()) }
+}
