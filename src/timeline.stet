@@ -55,3 +55,19 @@ pub fn Timeline.within(self, window: Span) -> List<Span> {
 
   parts
 }
+
+// Returns the minutes of `window` that come in pieces of at least `shortest`. Only the two ends of
+// the window are tested, so the timeline has to come from `at_least(shortest)`.
+pub fn Timeline.usable(self, window: Span, shortest: Int) -> Int {
+  first = @position(window.start)
+  past = @spans.partition_point(span => span.start < window.end)
+  if first >= past { return 0 }
+  head = @usable_part(first, window, shortest)
+  if past == first + 1 { return head }
+  head + (@totals[past - 1] - @totals[first + 1]) + @usable_part(past - 1, window, shortest)
+}
+
+fn Timeline.usable_part(self, at: Int, window: Span, shortest: Int) -> Int {
+  minutes = @spans[at].shared_minutes(window)
+  if minutes >= shortest { minutes } else { 0 }
+}

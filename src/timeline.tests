@@ -32,3 +32,19 @@ test "a timeline agrees with counting minutes" (minutes: List<Small>, time: Smal
 test "short spans can be left out" {
   expect timeline_of([1, 3, 4]).at_least(2).spans == [Span { start: 3, end: 5 }]
 }
+
+test "usable minutes leave out the pieces that are too short" (
+  minutes: List<Small>,
+  a: Small,
+  b: Small,
+) {
+  shortest = each(1..4)
+  window = Span { start: min(a, b), end: max(a, b) }
+  pieces = timeline_of(minutes).within(window).map(piece => piece.length())
+  long = timeline_of(minutes).at_least(shortest)
+  expect long.usable(window, shortest) == pieces.filter(length => length >= shortest).sum()
+}
+
+test "a short window in the middle of a long span isn't usable" {
+  expect timeline_of([9, 10, 11]).usable(Span { start: 10, end: 11 }, 2) == 0
+}
