@@ -1,0 +1,86 @@
+// Lists the blocks that could come next in a gap, best first.
+import ./draft { Draft }
+import ./spans { Span }
+import ./week { Block }
+
+// A task that fits in the gap, from `start` until `latest_end`.
+data Candidate { task: Size, start: Int, latest_end: Int, warm_up: Int, minimum: Int, left: Int }
+
+// Only this many tasks compete for a block by their rank, and as many again by their deadline, so
+// that a long task file doesn't make each step slow.
+const shortlist_size = 6
+
+// `room` is the part of a gap that's still ahead, and the task with the lowest of `ranks` is
+// preferred. With a `length_step`, every multiple of it is tried, and not just the likely lengths.
+pub fn next_blocks(draft: Draft, room: Span, ranks: [Int], length_step: Int?) -> List<Block> {
+  candidates = shortlist(draft, room, ranks)
+  best = candidates.first() else return []
+
+  // If the best task isn't ready yet, another may fill the wait, but not run on into its time.
+  var blocks = candidates.filter_map(other => other.longest_until(best.start))
+  for candidate in candidates { add_new(edit blocks, candidate.longest_until(room.end)) }
+
+  // A shorter block can be what leaves time for another task.
+  for candidate in candidates {
+    if length_step is some(step) {
+      longest = candidate.longest_until(room.end) else panic("a candidate fits in the room")
+      for work in candidate.minimum..longest.work by step {
+        if work <= candidate.left - candidate.minimum { blocks.push(Block { ..longest, work }) }
+      }
+    } else {
+      for other in candidates {
+        if other.task == candidate.task { continue }
+        for end in other.handover_times() { add_new(edit blocks, candidate.longest_until(end)) }
+      }
+    }
+  }
+
+  blocks
+}
+
+fn add_new(edit blocks: List<Block>, block: Block?) {
+  if block is some(found) and not blocks.has(found) { blocks.push(found) }
+}
+
+fn shortlist(draft: Draft, room: Span, ranks: [Int]) -> List<Candidate> {
+  fitting = draft.by_deadline.filter_map(task => candidate_in(draft, room, task))
+  ranked = fitting.sorted_by(candidate => ranks[candidate.task])
+  var chosen = copy ranked.first_items(shortlist_size)
+  for urgent in fitting.first_items(shortlist_size) { chosen.push_unique(urgent) }
+  chosen
+}
+
+fn candidate_in(draft: Draft, room: Span, task: Int) -> Candidate? {
+  if draft.left[task] == 0 { return none }
+
+  // One longer block would be better than two in a row.
+  if draft.blocks.last() is some(last) and last.task == task and last.end() == room.start {
+    return none
+  }
+
+  candidate = Candidate {
+    task,
+    start: max(room.start, try draft.ready_at(task)),
+    latest_end: min(room.end, draft.windows[task].end),
+    warm_up: draft.next_warm_up(task),
+    minimum: draft.tasks[task].minimum,
+    left: draft.left[task],
+  }
+
+  _ = try candidate.longest_until(room.end)
+  candidate
+}
+
+// Returns the longest block that's over by `end`. It leaves none of the task, or enough for a
+// block.
+fn Candidate.longest_until(self, end: Int) -> Block? {
+  time = min(end, @latest_end) - @start - @warm_up
+  work = if @left <= time { @left } else { min(time, @left - @minimum) }
+  if work < @minimum { return none }
+  Block { task: @task, start: @start, warm_up: @warm_up, work }
+}
+
+// The last times at which this task could take over, to finish or to get in one block.
+fn Candidate.handover_times(self) -> [Int; 2] {
+  [@latest_end - @warm_up - @left, @latest_end - @warm_up - @minimum]
+}
