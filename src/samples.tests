@@ -1,0 +1,80 @@
+// Weeks for other modules' tests.
+import random
+import ./spans { Span }
+import ./week { Meeting, Task, Week }
+
+// Working days from 09:00 to 17:00, with a few meetings in each and no tasks.
+pub fn office_days(edit rng: random.Rng, days: Int) -> Week {
+  var hours = List<Span>(), meetings = List<Meeting>()
+  for day in 0..days {
+    morning = day * 1440 + 540
+    hours.push(Span { start: morning, end: morning + 480 })
+    for _ in 0..rng.between(1, 4) {
+      start = morning + 30 * rng.below(15)
+      span = Span { start, end: start + 15 * rng.between(1, 4) }
+      meetings.push(Meeting { name: "meeting", span, is_optional: rng.below(3) == 0 })
+    }
+  }
+
+  Week { start: 0, hours, meetings, tasks: [] }
+}
+
+// A week that's known to have a plan, since its tasks are read off one. That plan has work or
+// warm-up in about `percent` of the free time, and each deadline is at the end of a day.
+pub fn planted_week(seed: Int, days: Int, percent: Int) -> Week {
+  var rng = random.new(seed)
+  empty = office_days(edit rng, days)
+  var tasks = List<Task>(), ends = List<Int>()
+  for gap in empty.gaps() {
+    var now = gap.start
+    while gap.end - now >= 30 {
+      length = min(15 * rng.between(2, 14), gap.end - now)
+      end = now + length * percent / 500 * 5
+      resumed = tasks.size - 1 - rng.below(4)
+      if resumed >= 0 and rng.below(2) == 0 and can_resume(tasks, resumed, end - now) {
+        tasks[resumed].estimate += end - now - tasks[resumed].warm_up
+        tasks[resumed].due = (end / 1440 + rng.below(2)) * 1440 + 1020
+        ends[resumed] = end
+      } else {
+        tasks.push(new_task(edit rng, Span { start: now, end }, tasks.size))
+        ends.push(end)
+      }
+
+      now += length
+    }
+  }
+
+  add_reviews(edit rng, edit tasks, ends, empty)
+  Week { ..empty, tasks }
+}
+
+fn can_resume(tasks: [Task], resumed: Int, length: Int) -> Bool {
+  length - tasks[resumed].warm_up >= tasks[resumed].minimum
+    and not tasks.any(task => task.after.has(resumed))
+}
+
+fn new_task(edit rng: random.Rng, block: Span, position: Int) -> Task {
+  needs_focus = block.length() >= 90 and rng.below(2) == 0
+  Task {
+    name: "task {position}",
+    estimate: block.length(),
+    minimum: if needs_focus { 90 } else { min(30, block.length()) },
+    warm_up: 10,
+    needs_focus,
+    not_before: if rng.below(6) == 0 { block.start / 1440 * 1440 } else { 0 },
+    due: (block.end / 1440 + rng.below(3)) * 1440 + 1020,
+    after: if position > 3 and rng.below(4) == 0 { [position - 4] } else { [] },
+  }
+}
+
+// Gives some tasks a review, where the planted plan left a whole working day for it.
+fn add_reviews(edit rng: random.Rng, edit tasks: List<Task>, ends: [Int], empty: Week) {
+  last_day = empty.hours.size - 1
+  for i, end in ends {
+    is_awaited = tasks.any(task => task.after.has(i))
+    has_time = min(tasks[i].due / 1440, last_day) > end / 1440
+    if has_time and not is_awaited and rng.below(2) == 0 {
+      tasks[i].review = 60 * rng.between(1, 8)
+    }
+  }
+}

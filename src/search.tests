@@ -1,0 +1,60 @@
+import ./samples
+import ./validity
+import ./week { Task }
+
+// Returns each block's task, start, warm-up and work.
+fn plan(gaps: [(Int, Int)], tasks: [Task]) -> List<(Int, Int, Int, Int)> {
+  hours = gaps.map(((start, end)) => Span { start, end })
+  var effort = 0
+  :found(blocks) =
+    find_plan(Week { start: 0, hours, meetings: [], tasks }, edit effort) else return []
+  blocks.map(block => (Int(block.task), block.start, block.warm_up, block.work))
+}
+
+fn chore(estimate: Int, due: Int) -> Task {
+  Task { name: "chore", estimate, minimum: 30, warm_up: 10, due }
+}
+
+fn design(estimate: Int, due: Int) -> Task {
+  Task { ..chore(estimate, due), minimum: 90, needs_focus: true }
+}
+
+test "a task is poured into the gaps, with a warm-up each time that it resumes" {
+  expect plan([(0, 60), (100, 135), (200, 300)], [chore(100, 300)])
+    == [(0, 0, 0, 60), (0, 200, 10, 40)]
+}
+
+test "the long gap goes to focus work, even if a chore is due first" {
+  gaps = [(0, 120), (200, 260), (300, 360), (400, 520)]
+  expect plan(gaps, [chore(110, 360), design(120, 520)])
+    == [(1, 0, 0, 120), (0, 200, 0, 60), (0, 300, 10, 50)]
+}
+
+test "a chore takes the long gap if its deadline needs it" {
+  expect plan([(0, 120), (400, 520)], [design(120, 520), chore(60, 200)])
+    == [(1, 0, 0, 60), (0, 400, 0, 120)]
+}
+
+test "other work goes on during a review" {
+  tasks = [
+    Task { ..chore(30, 300), review: 60 },
+    Task { ..chore(30, 130), after: [0] },
+    chore(60, 300),
+  ]
+  expect plan([(0, 300)], tasks) == [(0, 0, 0, 30), (2, 30, 0, 60), (1, 90, 0, 30)]
+}
+
+test "it backs up when the obvious packing fails" {
+  whole = [40, 30, 30, 60].map(minutes => Task { ..chore(minutes, 300), minimum: minutes })
+  expect plan([(0, 90), (100, 170)], whole).map(block => block.0) == [1, 3, 0, 2]
+}
+
+test "it finds a plan for weeks and months that are 95% full" {
+  set_time_limit(120s)
+  days = each(5, 20)
+  for seed in 0..40 {
+    given = samples.planted_week(seed, days, 95)
+    var effort = 2_000_000
+    expect find_plan(given, edit effort) is :found(blocks) and validity.is_valid(given, blocks)
+  }
+}
