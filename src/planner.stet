@@ -1,0 +1,35 @@
+// Decides whether a week has a plan, and if it hasn't, says why.
+import ./overload { Stretch }
+import ./search
+import ./validity
+import ./week { Block, Week }
+
+pub type Verdict =
+  | planned(List<Block>)
+  | impossible(List<Stretch>)
+  // In these two, there's no plan although no stretch has more work than free time.
+  | fragmented(List<Stretch>)
+  | not_found(hardest: Int)
+
+// This is about a second of searching.
+pub const full_effort = 100_000_000
+
+// What the search uses is taken off `effort`.
+pub fn plan(week: Week, edit effort: Int) -> Verdict {
+  claim if result is :planned(blocks) { validity.is_valid(week, blocks) }
+
+  clocks = week.clocks()
+  overloaded = overload.overloaded(week, clocks)
+  if not overloaded.is_empty() { return :impossible(overloaded) }
+
+  fragmented = overload.fragmented(week, clocks)
+  if not fragmented.is_empty() { return :fragmented(fragmented) }
+
+  match search.find_plan(week, edit effort) {
+    :found(blocks) => {
+      if not validity.is_valid(week, blocks) { panic("the search made a plan that breaks a rule") }
+      :planned(blocks)
+    }
+    :not_found(hardest) => :not_found(hardest)
+  }
+}
