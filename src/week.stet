@@ -56,3 +56,14 @@ pub data Clocks { working: Timeline, free: Timeline }
 pub fn Week.clocks(self) -> Clocks {
   Clocks { working: Timeline(@hours), free: Timeline(@gaps()) }
 }
+
+// Returns the same week without the meetings at these positions.
+pub fn Week.skipping(self, skipped: [Int]) -> Week {
+  is_skipped = Set.of(skipped)
+  var meetings = List<Meeting>()
+  for i, meeting in @meetings {
+    if not is_skipped.has(i) { meetings.push(meeting) }
+  }
+
+  Week { ..self, meetings }
+}
