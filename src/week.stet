@@ -10,7 +10,7 @@ pub data Task {
   // Every block but the task's first begins with this.
   warm_up: Int = 0,
   needs_focus: Bool = false,
-  not_before: Int = 0,
+  not_before: Int = Int.min_value(),
   due: Int,
   // The working time that has to pass after the last block before the task counts as done.
   review: Int = 0,

@@ -1,0 +1,39 @@
+// What the task file and the calendar share: a record on each line, with | between its fields.
+
+pub data Record { line: Int, name: Text, fields: List<Text> }
+
+pub data LineError { line: Int, message: Text }
+
+pub fn parse(text: Str) -> List<Record> {
+  var records = List<Record>()
+  for index, line in text.trim_prefix("\u{feff}").lines() {
+    if line.is_blank() or is_comment(line.trim()) { continue }
+    parts = line.split('|').map(part => part.words().list().join(" "))
+    if parts[0].is_empty() {
+      fail LineError { line: index + 1, message: "the name is missing" }
+    }
+
+    fields = parts[1..].filter(field => not field.is_empty())
+    records.push(Record { line: index + 1, name: parts[0], fields })
+  }
+
+  records
+}
+
+// A name may begin with an issue's number, as in "#412 Fix login".
+fn is_comment(line: Str) -> Bool { line.starts_with("#") and line.get(1) is not some('0'..='9') }
+
+pub fn Record.error(self, message: Str) -> LineError { LineError { line: @line, message } }
+
+// Splits "due 2027-01-08" into its keyword and its value, which may be empty.
+pub fn keyword(field: Str) -> (Str, Str) {
+  (word, value) = field.cut(' ')
+  (word, value else "")
+}
+
+test "blank lines, comments and extra spaces are skipped" {
+  expect parse("\u{feff}# note\r\n\r\n#off | 1h\n #12  Fix\tit | 1h || due x |\n")
+    == [Record { line: 4, name: "#12 Fix it", fields: ["1h", "due x"] }]
+}
+
+expect parse("\n| 1h") fails LineError { line: 2, message: "the name is missing" }

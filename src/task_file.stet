@@ -1,0 +1,96 @@
+// Reads the task file, whose lines look like this:
+//
+//     Fix login | 2h | due 2027-01-12 12:00 | review 4h | after Reproduce it
+import graph
+import ./notation
+import ./records { LineError, Record }
+import ./week { Task }
+
+const usual_minimum = 30
+const focus_minimum = 90
+
+// A task whose `after` is still a list of names.
+data Entry { line: Int, task: Task, after: List<Text> }
+
+// Returns the tasks with each after those that it waits for. `warm_up` is for those that give none.
+pub fn parse(text: Str, warm_up: Int) -> List<Task> {
+  entries = records.parse(text).map(record => parse_entry(record, warm_up))
+  waits_for = resolve_names(entries)
+  order = graph.Graph.of_lists(waits_for).reverse_toposort() catch cycle {
+    names = cycle.nodes.map(i => "\"{entries[i].task.name}\"").join(", ")
+    message = "these tasks wait for each other in a circle: {names}"
+    fail LineError { line: entries[cycle.nodes[0]].line, message }
+  }
+
+  var positions = List.filled(order.size, Size(0))
+  for position, i in order { positions[i] = position }
+  order.map(i => Task { ..entries[i].task, after: waits_for[i].map(earlier => positions[earlier]) })
+}
+
+fn parse_entry(record: Record, usual_warm_up: Int) -> Entry {
+  first = record.fields.first() else fail record.error("expected NAME | ESTIMATE | due DATE")
+  estimate = length(record, "the estimate", first)
+  var due: Int? = none, minimum: Int? = none, not_before = Int.min_value()
+  var warm_up = usual_warm_up, review = 0, needs_focus = false
+  var after = List<Text>(), seen = Set<Text>()
+  for field in record.fields[1..] {
+    (word, value) = records.keyword(field)
+    if not seen.add(word) and word != "after" { fail record.error("\"{word}\" is given twice") }
+    match word {
+      "due" => due = notation.parse_end(value) else fail bad_date(record, value)
+      "from" => not_before = notation.parse_start(value) else fail bad_date(record, value)
+      "min" => minimum = length(record, "min", value)
+      "warm-up" => warm_up = length(record, "warm-up", value)
+      "review" => review = length(record, "review", value)
+      "after" => after.push(value)
+      "focus" if value.is_empty() => needs_focus = true
+      else => fail record.error(
+        "expected due, from, min, warm-up, review, after or focus, not \"{field}\""
+      )
+    }
+  }
+
+  deadline = due else fail record.error("the task needs a deadline, such as due 2027-01-15")
+  if not_before >= deadline { fail record.error("\"from\" has to be before \"due\"") }
+  if estimate == 0 { fail record.error("the estimate has to be at least 1m") }
+  shortest = minimum else min(estimate, if needs_focus { focus_minimum } else { usual_minimum })
+  if not (1 <= shortest <= estimate) { fail record.error("min has to be from 1m to the estimate") }
+
+  task = Task {
+    name: record.name,
+    estimate,
+    minimum: shortest,
+    warm_up,
+    needs_focus,
+    not_before,
+    due: deadline,
+    review,
+  }
+
+  Entry { line: record.line, task, after }
+}
+
+fn length(record: Record, what: Str, text: Str) -> Int {
+  notation.parse_length(text)
+    else fail record.error("{what} should look like 45m, 2h or 1h30m, not \"{text}\"")
+}
+
+fn bad_date(record: Record, text: Str) -> LineError {
+  record.error("expected a date such as 2027-01-15 or 2027-01-15 12:00, not \"{text}\"")
+}
+
+fn resolve_names(entries: [Entry]) -> List<List<Int>> {
+  var positions = Map<Text, Int>()
+  for i, entry in entries {
+    if positions.get(entry.task.name) is some(first) {
+      fail LineError { line: entry.line, message: "line {entries[first].line} has the same name" }
+    }
+
+    positions[entry.task.name] = i
+  }
+
+  entries.map(entry => entry.after.map(name => {
+    positions.get(name)
+      else fail LineError { line: entry.line, message: "no task is named \"{name}\"" }
+  }))
+}

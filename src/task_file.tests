@@ -1,0 +1,53 @@
+fn error_in(text: Str) -> Text {
+  _ = parse(text, 10) catch e { return "{e.line}: {e.message}" }
+  "no error"
+}
+
+test "every field is read" {
+  text =
+    "Design | 4h | due 1970-01-02 | from 1970-01-01 9:00 | focus | min 2h | warm-up 0m | review 1h"
+  expect parse(text, 10) == [
+    Task {
+      name: "Design",
+      estimate: 240,
+      minimum: 120,
+      needs_focus: true,
+      not_before: 540,
+      due: 2880,
+      review: 60,
+    },
+  ]
+}
+
+test "the usual minimum is longer for focus work, and never more than the estimate" {
+  tasks =
+    parse("a | 2h | due 2027-01-08\nb | 2h | due 2027-01-08 | focus\nc | 5m | due 2027-01-08", 7)
+  expect tasks.map(task => (task.minimum, task.warm_up)) == [(30, 7), (90, 7), (5, 7)]
+}
+
+test "a task may wait for ones that come later in the file" {
+  tasks = parse(
+    "c | 1h | due 2027-01-08 | after a | after b\nb | 1h | due 2027-01-08 | after a\na | 1h | due 2027-01-08",
+    10,
+  )
+  expect tasks.map(task => "{task.name} {task.after}") == ["a []", "b [0]", "c [0, 1]"]
+}
+
+test "a mistake is reported with its line" {
+  expect error_in("\na") == "2: expected NAME | ESTIMATE | due DATE"
+  expect error_in("a | 1d") == `1: the estimate should look like 45m, 2h or 1h30m, not "1d"`
+  expect error_in("a | 1h") == "1: the task needs a deadline, such as due 2027-01-15"
+  expect error_in("a | 0m | due 2027-01-08") == "1: the estimate has to be at least 1m"
+  expect error_in("a | 1h | due fri")
+    == `1: expected a date such as 2027-01-15 or 2027-01-15 12:00, not "fri"`
+
+  line = "a | 1h | due 2027-01-08"
+  expect error_in("{line} | due 2027-01-09") == `1: "due" is given twice`
+  expect error_in("{line} | min {each("0m", "61m")}") == "1: min has to be from 1m to the estimate"
+  expect error_in("{line} | from 2027-01-09") == `1: "from" has to be before "due"`
+  expect error_in("{line} | focus no").ends_with(`or focus, not "focus no"`)
+  expect error_in("{line} | after b") == `1: no task is named "b"`
+  expect error_in("{line}\n{line}") == "2: line 1 has the same name"
+  expect error_in("{line} | after b\nb | 1h | due 2027-01-08 | after a")
+    == `1: these tasks wait for each other in a circle: "a", "b"`
+}
