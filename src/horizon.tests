@@ -1,0 +1,29 @@
+import ./calendar
+
+fn task(name: Str, due: Int, after: [Size] = []) -> Task {
+  Task { name, estimate: 1, minimum: 1, due, after }
+}
+
+// The first two days of 1970, which are a Thursday and a Friday.
+fn select_two_days(tasks: [Task]) -> Selection {
+  select(tasks, calendar.parse("Sync | thu,fri 10:00-11:00"), Span { start: 0, end: 2880 })
+}
+
+test "the calendar is laid out up to the last deadline" {
+  chosen = select_two_days([task("overdue", -5), task("soon", 660)]).week
+  expect chosen.hours == [Span { start: 540, end: 660 }] and chosen.meetings.size == 1
+  expect select_two_days([]).week.hours == []
+}
+
+test "a distant task is left for later, unless a nearer one waits for it" {
+  selection = select_two_days([
+    task("someday", 2881),
+    task("groundwork", 9_000_000),
+    task("library", 9_000_000, after: [1]),
+    task("release", 2880, after: [2]),
+  ])
+  expect selection.later.map(left_out => left_out.name) == ["someday"]
+  expect selection.week.tasks.map(taken => "{taken.name} {taken.after}")
+    == ["groundwork []", "library [0]", "release [1]"]
+  expect selection.week.hours.size == 2
+}
