@@ -9,6 +9,7 @@ import ./horizon { Selection }
 import ./notation
 import ./planner
 import ./records { LineError }
+import ./relief
 import ./report
 import ./spans { Span }
 import ./task_file
@@ -87,11 +88,14 @@ fn in_file(file: cli.File, e: LineError) -> BadInput {
 fn answer(selection: Selection) -> (Exit, Text) {
   week = selection.week
   var effort = planner.full_effort
-  match planner.plan(week, edit effort) {
-    :planned(blocks) => (:planned, report.plan(week, blocks))
-    :impossible(_) => (:impossible, "Impossible: the deadlines can't all hold.\n")
-    :fragmented(_) | :not_found(_) => (:no_plan, "No plan found.\n")
+  (exit, trouble) = match planner.plan(week, edit effort) {
+    :planned(blocks) => return (:planned, report.plan(week, blocks))
+    :impossible(stretches) => (Exit.impossible, report.impossible(week, stretches))
+    :fragmented(stretches) => (Exit.no_plan, report.fragmented(week, stretches))
+    :not_found(hardest) => (Exit.no_plan, report.not_found(week, hardest))
   }
+
+  (exit, trouble + report.advice(week, relief.find(week)))
 }
 
 fn stop(exit: Exit, message: Str) -> u8 {

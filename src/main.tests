@@ -14,7 +14,7 @@ fn with_tool(scene: fn()) {
 }
 
 // Plans these tasks from Monday 2027-01-11.
-fn focus(task_lines: [Str], options: Str = "") -> CommandResult {
+fn focus(task_lines: [Text], options: Str = "") -> CommandResult {
   write_file("tasks", task_lines.join("\n"))
   run_command("tasks calendar --from 2027-01-11 {options}")
 }
@@ -47,6 +47,79 @@ test "it prints each day's blocks, and when each task is done" with scenarios {
       Ship     15m    -        -       Tue 2027-01-12 11:55  Wed 2027-01-13 12:00
 
       """
+  })
+}
+
+test "an overload names its days, its tasks and the meetings to skip" with scenarios {
+  with_tool(() => {
+    tasks_due: List<Text> = [
+      "Migrate | 6h | due 2027-01-12",
+      "Audit | 1h | due 2027-01-12",
+      "Docs | 1h | due 2027-01-15",
+    ]
+    write_file("calendar", "{usual_calendar}\nDemo | tue,thu 12:00-13:00 | optional")
+    result = focus(tasks_due, "--warm-up 0m")
+    expect result.exit_code == 1
+    expect result.stdout == """
+      Impossible: the deadlines can't all hold.
+
+      Mon 2027-01-11 to Tue 2027-01-12 needs 7h, and has 6h free: 1h short.
+        Migrate  6h  due Tue 2027-01-12
+        Audit    1h  due Tue 2027-01-12
+
+      Skipping this optional meeting would free enough time:
+        Tue 2027-01-12  12:00-13:00  Demo
+
+      """
+    expect focus(tasks_due).stdout.ends_with("""
+      Skipping every optional meeting wouldn't be enough:
+        Mon 2027-01-11 to Tue 2027-01-12 needs 7h20m, and has 7h free: 20m short.
+
+      """)
+
+    write_file(
+      "calendar",
+      "{usual_calendar}\nDemo | tue,thu 12:00-13:00 | optional | except 2027-01-12",
+    )
+    expect focus(tasks_due, "--warm-up 0m").exit_code == 0
+  })
+}
+
+test "an overload says what cut a task's time short" with scenarios {
+  with_tool(() => {
+    expect focus([
+      "a | 2h | due 2027-01-12 | review 4h",
+      "b | 2h | due 2027-01-12 | after a",
+    ]).stdout == """
+      Impossible: the deadlines can't all hold.
+
+      Mon 2027-01-11 00:00-11:00 needs 2h, and has 1h free: 1h short.
+        a  2h  due Tue 2027-01-12, needs 4h for review, before b
+
+      There are no optional meetings to skip.
+
+      """
+    expect focus(["a | 1h | due 2027-01-08"]).stdout.contains(
+      "As of Mon 2027-01-11, no time is left for 1h of work.\n  a  1h  due Fri 2027-01-08, overdue\n"
+    )
+  })
+}
+
+test "a week with enough free time is never called impossible" with scenarios {
+  with_tool(() => {
+    too_long = focus(["a | 3h | min 3h | due 2027-01-11"])
+    expect too_long.exit_code == 3
+    expect too_long.stdout.starts_with("""
+      No plan found: there's enough free time, but in gaps that are too short.
+
+      Mon 2027-01-11 needs 3h, and has 0m free in gaps of 3h or more: 3h short.
+      """)
+
+    awkward = focus(["a", "b", "c", "d"].map(name => "{name} | 45m | min 45m | due 2027-01-11"))
+    expect awkward.exit_code == 3
+    expect awkward.stdout.starts_with(
+      "No plan found, though no stretch has more work than free time."
+    )
   })
 }
 

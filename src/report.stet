@@ -1,13 +1,50 @@
 // Writes the planner's answers for a person to read.
 import unicode
-import ./notation { clock_text, day_of, day_text, end_text, length_text }
+import ./notation { clock_text, day_of, day_text, end_text, length_text, start_text }
+import ./overload { Demand, Stretch }
+import ./relief { Relief }
 import ./spans { Span }
-import ./week { Block, Task, Week }
+import ./week { Block, Meeting, Task, Week }
 
 // Each day that has work in it, with its meetings, and then a line for each task.
 pub fn plan(week: Week, blocks: [Block]) -> Text {
   if blocks.is_empty() { return "There's nothing to plan.\n" }
   agenda(week, blocks) + summary(week, blocks)
+}
+
+pub fn impossible(week: Week, stretches: [Stretch]) -> Text {
+  "Impossible: the deadlines can't all hold.\n" + shortages(week, stretches)
+}
+
+pub fn fragmented(week: Week, stretches: [Stretch]) -> Text {
+  "No plan found: there's enough free time, but in gaps that are too short.\n"
+    + shortages(week, stretches)
+}
+
+pub fn not_found(week: Week, hardest: Int) -> Text {
+  task = week.tasks[hardest]
+  "No plan found, though no stretch has more work than free time.\n\n"
+    + "This was the hardest to fit. A smaller min or a later deadline may help:\n"
+    + indented([
+      [
+        task.name,
+        length_text(task.estimate),
+        "min {length_text(task.minimum)}",
+        "due {end_text(task.due)}",
+      ],
+    ])
+}
+
+pub fn advice(week: Week, found: Relief) -> Text {
+  match found {
+    :enough(skip) => meetings_to_skip(skip.meetings.map(i => week.meetings[i]))
+    :nothing_optional => "\nThere are no optional meetings to skip.\n"
+    :still_overloaded(stretches) => {
+      "\nSkipping every optional meeting wouldn't be enough:\n"
+        + stretches.map(stretch => "  {headline(stretch)}\n").join("")
+    }
+    :still_no_plan => "\nNo plan was found with every optional meeting skipped, either.\n"
+  }
 }
 
 pub fn left_for_later(tasks: [Task]) -> Text {
@@ -18,6 +55,64 @@ pub fn left_for_later(tasks: [Task]) -> Text {
       length_text(task.estimate),
       "due {end_text(task.due)}",
     ]))
+}
+
+fn meetings_to_skip(meetings: [Meeting]) -> Text {
+  which = if meetings.size == 1 { "this optional meeting" } else { "these optional meetings" }
+  rows: List<List<Text>> = meetings.map(meeting => {
+    [day_text(day_of(meeting.span.start)), clock_span(meeting.span), meeting.name]
+  })
+
+  "\nSkipping {which} would free enough time:\n{indented(rows)}"
+}
+
+fn shortages(week: Week, stretches: [Stretch]) -> Text {
+  stretches
+    .map(stretch => {
+      "\n{headline(stretch)}\n" + indented(stretch.demands.map(demand => demand_row(week, demand)))
+    })
+    .join("")
+}
+
+fn headline(stretch: Stretch) -> Text {
+  (required, free) = (length_text(stretch.required()), length_text(stretch.free))
+  if stretch.span.length() == 0 {
+    return "As of {start_text(stretch.span.start)}, no time is left for {required} of work."
+  }
+
+  gaps = if stretch.shortest_gap > 1 {
+    " in gaps of {length_text(stretch.shortest_gap)} or more"
+  } else {
+    ""
+  }
+
+  short = length_text(stretch.required() - stretch.free)
+  "{days_text(stretch.span)} needs {required}, and has {free} free{gaps}: {short} short."
+}
+
+fn days_text(span: Span) -> Text {
+  day = day_of(span.start)
+  if day != day_of(span.end - 1) { return "{start_text(span.start)} to {end_text(span.end)}" }
+  if span.length() == notation.minutes_per_day {
+    day_text(day)
+  } else {
+    "{day_text(day)} {clock_span(span)}"
+  }
+}
+
+// The notes are the things that can leave a task less time than its deadline suggests.
+fn demand_row(week: Week, demand: Demand) -> List<Text> {
+  task = week.tasks[demand.task]
+  warm_up = if demand.warm_up > 0 { " + {length_text(demand.warm_up)} warm-up" } else { "" }
+  var notes: List<Text> = ["due {end_text(task.due)}"]
+  if task.due <= week.start { notes.push("overdue") }
+  if task.review > 0 { notes.push("needs {length_text(task.review)} for review") }
+  for earlier in task.after { notes.push("after {week.tasks[earlier].name}") }
+  for later in week.tasks {
+    if later.after.has(demand.task) { notes.push("before {later.name}") }
+  }
+
+  [task.name, "{length_text(demand.work)}{warm_up}", notes.join(", ")]
 }
 
 // A line of the agenda.
