@@ -177,3 +177,103 @@ test "a reader that goes away ends the tool with 141" with scenarios {
     expect process.wait_for_exit(1m) == 141
   })
 }
+
+type Weekday = Int where 0 <= it <= 4
+type Units = Int where 1 <= it <= 16
+data SampleMeeting { day: Weekday, start: Units, length: Units }
+data SampleTask { length: Units, due: Weekday, needs_focus: Bool }
+
+fn clock(minute: Int) -> Text { "{(minute / 60).zero_pad(2)}:{(minute % 60).zero_pad(2)}" }
+
+fn minute_of(text: Str) -> Int {
+  (some(hour), some(minute)) = (text[..2].to_int(), text[3..5].to_int()) else panic("not a time")
+  hour * 60 + minute
+}
+
+// This judges the printed times by the files' own numbers, so it covers the reading and the
+// printing.
+test "the printed blocks keep the rules" (meetings: List<SampleMeeting>, jobs: List<SampleTask>)
+    with scenarios {
+  var is_taken = List.filled_by(5 * 1440, minute => not (9 * 60 <= minute % 1440 < 17 * 60))
+  var calendar_text = ""
+  for meeting in meetings {
+    start = 8 * 60 + meeting.start * 30
+    end = start + meeting.length * 5
+    calendar_text.add("m | 2027-01-{11 + meeting.day} {clock(start)}-{clock(end)}\n")
+    for minute in start..end { is_taken[meeting.day * 1440 + minute] = true }
+  }
+
+  lines = List.filled_by(jobs.size, i => {
+    kind = if jobs[i].needs_focus { "focus" } else { "" }
+    "{i} | {jobs[i].length * 15}m | due 2027-01-{11 + jobs[i].due} | {kind}"
+  })
+
+  var result = CommandResult {}
+  with_tool(() => {
+    write_file("calendar", calendar_text)
+    result = focus(lines)
+  })
+
+  if result.exit_code != 0 {
+    expect result.stdout.starts_with(
+      if result.exit_code == 1 { "Impossible" } else { "No plan found" }
+    )
+    return
+  }
+
+  var worked = List.filled(jobs.size, 0), day = 0
+  for line in result.stdout.lines() {
+    if line.cut_text(" 2027-01-") is (weekday, some(date)) and weekday.size == 3 {
+      day = (date.to_int() else panic("not a day")) - 11
+    } else if line.starts_with("  ") and line.words().get(1)?.to_int() is some(i) {
+      (start, end) = (minute_of(line[2..]), minute_of(line[8..]))
+      for minute in start..end { expect not replace(edit is_taken[day * 1440 + minute], true) }
+      work = end - start - (if worked[i] > 0 { 10 } else { 0 })
+      expect work >= min(jobs[i].length * 15, if jobs[i].needs_focus { 90 } else { 30 })
+      expect day <= jobs[i].due
+      worked[i] += work
+    }
+  }
+
+  expect worked == jobs.map(job => job.length * 15)
+}
+
+const every_task_field = """
+  a | 2h | due 2027-01-12 12:00 | from 2027-01-11 | focus | min 1h | warm-up 5m | review 1.5h
+  b | 1h30m | due 2027-01-13 | after a
+  """
+
+const every_calendar_field = """
+  hours mon,tue-wed 09:00-12:00 13:00-17:00
+  c | mon-fri 09:30-11:45 | optional | except 2027-01-12
+  d | 2027-01-14..2027-01-15
+  """
+
+// Changes one byte of a valid input, or cuts the input short there.
+test "damaged input is answered or refused" (position: u16, new_byte: u8?, is_calendar: Bool)
+    with scenarios {
+  var input = copy (if is_calendar { every_calendar_field } else { every_task_field }).bytes
+  index = Int(position) % input.size
+  if new_byte is some(byte) { input[index] = byte } else { input.truncate(index) }
+  with_tool(() => {
+    write_file("tasks", every_task_field)
+    write_file("calendar", every_calendar_field)
+    write_file(if is_calendar { "calendar" } else { "tasks" }, input)
+    result = run_command("tasks calendar --from 2027-01-11")
+    expect result.exit_code <= 3
+    expect result.stdout.is_empty() == (result.exit_code == 2)
+  })
+}
+
+test "the ends of the calendar and huge lengths are handled" with scenarios {
+  with_tool(() => {
+    write_file("tasks", "a | 1h | due 9999-12-31 | review 2h\nb | 1h | due 9999-12-31 | after a")
+    expect run_command("tasks calendar --from 9999-12-31").exit_code == 0
+    expect run_command("tasks calendar --from 9999-12-31T24:00").exit_code == 1
+    write_file("tasks", "a | 1h | due 0000-01-03")
+    expect run_command("tasks calendar --from 0000-01-01").exit_code == 0
+    expect focus(["a | 2000000000h | due 2027-01-15"]).exit_code == 2  // No Duration is that long.
+    huge = "100000000h"
+    expect focus(["a | {huge} | due 2027-01-15 | warm-up {huge} | review {huge}"]).exit_code == 1
+  })
+}
