@@ -44,7 +44,10 @@ fn add_new(edit blocks: List<Block>, block: Block?) {
 
 fn shortlist(draft: Draft, room: Span, ranks: [Int]) -> List<Candidate> {
   fitting = draft.by_deadline.filter_map(task => candidate_in(draft, room, task))
-  ranked = fitting.sorted_by(candidate => ranks[candidate.task])
+
+  // Among equals, the largest task that can be finished here goes first, since a split costs a
+  // warm-up.
+  ranked = fitting.sorted_by(candidate => (ranks[candidate.task], -candidate.finishing_work()))
   var chosen = copy ranked.first_items(shortlist_size)
   for urgent in fitting.first_items(shortlist_size) { chosen.push_unique(urgent) }
   chosen
@@ -78,6 +81,11 @@ fn Candidate.longest_until(self, end: Int) -> Block? {
   work = if @left <= time { @left } else { min(time, @left - @minimum) }
   if work < @minimum { return none }
   Block { task: @task, start: @start, warm_up: @warm_up, work }
+}
+
+// Returns 0 if the task can't be finished in this room.
+fn Candidate.finishing_work(self) -> Int {
+  if @start + @warm_up + @left <= @latest_end { @left } else { 0 }
 }
 
 // The last times at which this task could take over, to finish or to get in one block.

@@ -44,9 +44,14 @@ test "other work goes on during a review" {
   expect plan([(0, 300)], tasks) == [(0, 0, 0, 30), (2, 30, 0, 60), (1, 90, 0, 30)]
 }
 
+test "of two tasks that are due together, the one that fits isn't made to wait for a split" {
+  expect plan([(0, 60), (100, 300)], [chore(100, 300), chore(60, 300)])
+    == [(1, 0, 0, 60), (0, 100, 0, 100)]
+}
+
 test "it backs up when the obvious packing fails" {
   whole = [40, 30, 30, 60].map(minutes => Task { ..chore(minutes, 300), minimum: minutes })
-  expect plan([(0, 90), (100, 170)], whole).map(block => block.0) == [1, 3, 0, 2]
+  expect plan([(0, 70), (100, 190)], whole).map(block => block.0) == [0, 1, 3, 2]
 }
 
 test "it finds a plan for weeks and months that are 95% full" {
