@@ -40,8 +40,18 @@ fn fewest_resumes(task: Task, gaps: [Span]) -> Int {
   resumes
 }
 
+// The stretch's tasks need more minutes than it has free, and the free time that it gives is right.
+pub spec fn is_overloaded(week: Week, stretch: Stretch) -> Bool {
+  stretch.demands.sum(demand => demand.work + demand.warm_up) > stretch.free
+    and stretch.free
+      == range_list(stretch.span.start, stretch.span.end).count(minute => week.is_free(minute))
+}
+
 // Returns the stretches whose required work exceeds all of their free time, in order.
 pub fn overloaded(week: Week, clocks: Clocks) -> List<Stretch> {
+  proved require week.has_gaps(clocks.free.spans)
+  claim every stretch in result { is_overloaded(week, stretch) }
+
   // A chain of tasks that's too long squeezes its tight windows from both ends, and would be
   // reported once for each task. So the loose ones go first.
   found = short_stretches(clocks.free, demands(week, clocks.free, windows.loose(week, clocks)), 1)
@@ -64,10 +74,14 @@ pub fn fragmented(week: Week, clocks: Clocks) -> List<Stretch> {
 
 // Takes the worst stretch, and then looks for others before it and after it.
 fn short_stretches(free: Timeline, all: [Demand], shortest_gap: Int) -> List<Stretch> {
+  claim every stretch in result { is_short(free.spans, stretch, shortest_gap) }
+
   long_gaps = free.at_least(shortest_gap)
   var found = List<Stretch>()
   var groups: List<List<Demand>> = [all.sorted_by(demand => demand.window.end)]
   while groups.pop() is some(group) {
+    invariant every stretch in found { is_short(free.spans, stretch, shortest_gap) }
+
     span = worst_span(long_gaps, group, shortest_gap) else continue
     found.push(measure(free.spans, group, span, shortest_gap))
     outside = group.filter(demand => not span.contains(demand.window))
@@ -103,10 +117,30 @@ fn worst_span(long_gaps: Timeline, by_end: [Demand], shortest_gap: Int) -> Span?
   worst
 }
 
+spec fn is_short(gaps: [Span], stretch: Stretch, shortest_gap: Int) -> Bool {
+  stretch.demands.sum(demand => demand.work + demand.warm_up) > stretch.free
+    and if shortest_gap == 1 and spans.are_apart(gaps) {
+      stretch.free == spans.minutes_covered(gaps, stretch.span)
+    }
+}
+
 // Counts the stretch again, in the plainest way, so that a slip in `worst_span` can't be reported.
 fn measure(gaps: [Span], all: [Demand], span: Span, shortest_gap: Int) -> Stretch {
+  claim is_short(gaps, result, shortest_gap)
+
   inside = all.filter(demand => span.contains(demand.window))
-  free = gaps.map(gap => gap.shared_minutes(span)).filter(minutes => minutes >= shortest_gap).sum()
+  free = gaps.sum(gap => if gap.shared_minutes(span) >= shortest_gap {
+    gap.shared_minutes(span)
+  } else {
+    0
+  })
+
+  prove if spans.are_apart(gaps) {
+    gaps.sum(gap => spans.shared(gap, span)) == spans.minutes_covered(gaps, span)
+  } by {
+    spans.parts_add_up(gaps, span)
+  }
+
   stretch = Stretch { span, demands: inside, shortest_gap, free }
   if stretch.required() <= free {
     panic("a stretch that was found to be short has enough time")

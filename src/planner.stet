@@ -17,6 +17,10 @@ pub const full_effort = 100_000_000
 // What the search uses is taken off `effort`.
 pub fn plan(week: Week, edit effort: Int) -> Verdict {
   claim if result is :planned(blocks) { validity.is_valid(week, blocks) }
+  claim if result is :planned(blocks) { validity.keeps_promises(week, blocks) }
+  claim if result is :impossible(stretches) {
+    stretches.size > 0 and every stretch in stretches { overload.is_overloaded(week, stretch) }
+  }
 
   clocks = week.clocks()
   overloaded = overload.overloaded(week, clocks)

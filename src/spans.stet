@@ -99,3 +99,33 @@ pub fn without(open: [Span], busy: [Span]) -> List<Span> {
 
   gaps
 }
+
+pub spec fn minutes_covered(spans: [Span], window: Span) -> Int {
+  range_list(window.start, window.end).count(minute => covers(spans, minute))
+}
+
+// Adding up the spans' parts of a window is the same as counting its minutes one by one.
+pub proof fn parts_add_up(spans: [Span], window: Span) {
+  require are_apart(spans)
+  claim spans.sum(span => shared(span, window)) == minutes_covered(spans, window)
+  decreases spans.size
+
+  if spans.last() is some(last) {
+    rest = spans[..spans.size - 1]
+    parts_add_up(rest, window)
+    one_more_span(rest, last, window.start, window.end)
+    prove spans == rest + [last]
+  }
+}
+
+pub spec fn shared(a: Span, b: Span) -> Int { max(min(a.end, b.end) - max(a.start, b.start), 0) }
+
+proof fn one_more_span(spans: [Span], last: Span, from: Int, to: Int) {
+  require from <= to, every span in spans { span.end <= last.start }
+  claim range_list(from, to).count(minute => covers(spans + [last], minute))
+    == range_list(from, to).count(minute => covers(spans, minute))
+      + max(min(last.end, to) - max(last.start, from), 0)
+  decreases to - from
+
+  if from < to { one_more_span(spans, last, from, to - 1) }
+}

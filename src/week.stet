@@ -37,11 +37,14 @@ pub fn Block.end(self) -> Int { @start + @warm_up + @work }
 
 // The working hours that no meeting takes.
 pub fn Week.gaps(self) -> List<Span> {
-  claim spans.are_apart(result)
-  claim every minute: Int { spans.covers(result, minute) == @is_free(minute) }
+  claim @has_gaps(result)
 
   busy = @meetings.map(meeting => meeting.span)
   spans.without(@hours, busy)
+}
+
+pub spec fn Week.has_gaps(self, gaps: [Span]) -> Bool {
+  spans.are_apart(gaps) and every minute: Int { spans.covers(gaps, minute) == @is_free(minute) }
 }
 
 pub spec fn Week.is_free(self, minute: Int) -> Bool {
@@ -54,11 +57,16 @@ pub spec fn Week.is_free(self, minute: Int) -> Bool {
 pub data Clocks { working: Timeline, free: Timeline }
 
 pub fn Week.clocks(self) -> Clocks {
+  claim @has_gaps(result.free.spans)
+
   Clocks { working: Timeline(@hours), free: Timeline(@gaps()) }
 }
 
 // Returns the same week without the meetings at these positions.
 pub fn Week.skipping(self, skipped: [Int]) -> Week {
+  claim result.start == @start and result.hours == @hours and result.tasks == @tasks
+  claim every i, meeting in @meetings { skipped.has(i) or result.meetings.has(meeting) }
+
   is_skipped = Set.of(skipped)
   var meetings = List<Meeting>()
   for i, meeting in @meetings {
