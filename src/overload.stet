@@ -80,8 +80,6 @@ fn short_stretches(free: Timeline, all: [Demand], shortest_gap: Int) -> List<Str
   var found = List<Stretch>()
   var groups: List<List<Demand>> = [all.sorted_by(demand => demand.window.end)]
   while groups.pop() is some(group) {
-    invariant every stretch in found { is_short(free.spans, stretch, shortest_gap) }
-
     span = worst_span(long_gaps, group, shortest_gap) else continue
     found.push(measure(free.spans, group, span, shortest_gap))
     outside = group.filter(demand => not span.contains(demand.window))

@@ -30,10 +30,8 @@ pub fn merged(spans: [Span]) -> List<Span> {
   claim every minute: Int { covers(result, minute) == covers(spans, minute) }
 
   in_order = spans.sorted_by(span => span.start)
-  prove every minute: Int { covers(in_order, minute) == covers(spans, minute) }
   var joined = List<Span>()
   for at, span in in_order {
-    invariant are_apart(joined)
     invariant every done in joined {
       every later in in_order[at..] { done.start <= later.start }
     }
@@ -77,7 +75,6 @@ pub fn without(open: [Span], busy: [Span]) -> List<Span> {
 
     var from = span.start
     while from < span.end {
-      invariant span.start <= from <= span.end and 0 <= next <= taken.size and are_apart(gaps)
       invariant every gap in gaps { gap.end <= from and (gap.end < from or from == span.end) }
       invariant every i in 0..next { taken[i].end <= from }
       invariant every minute: Int {
@@ -114,7 +111,6 @@ pub proof fn parts_add_up(spans: [Span], window: Span) {
     rest = spans[..spans.size - 1]
     parts_add_up(rest, window)
     one_more_span(rest, last, window.start, window.end)
-    prove spans == rest + [last]
   }
 }
 

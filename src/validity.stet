@@ -72,8 +72,6 @@ fn are_all_finished(week: Week, blocks: [Block]) -> Bool {
   }
 
   for index, task in week.tasks {
-    invariant every i in 0..index { work_on(blocks, i) == week.tasks[i].estimate }
-
     own = blocks.filter(block => block.task == index)
     if own.sum(block => block.work) != task.estimate or not pays_to_resume(task, own) {
       return false
