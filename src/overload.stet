@@ -118,7 +118,7 @@ fn worst_span(long_gaps: Timeline, by_end: [Demand], shortest_gap: Int) -> Span?
 spec fn is_short(gaps: [Span], stretch: Stretch, shortest_gap: Int) -> Bool {
   stretch.demands.sum(demand => demand.work + demand.warm_up) > stretch.free
     and if shortest_gap == 1 and spans.are_apart(gaps) {
-      stretch.free == spans.minutes_covered(gaps, stretch.span)
+      stretch.free == spans.minutes_covered(gaps, stretch.span.start, stretch.span.end)
     }
 }
 
@@ -134,9 +134,10 @@ fn measure(gaps: [Span], all: [Demand], span: Span, shortest_gap: Int) -> Stretc
   })
 
   prove if spans.are_apart(gaps) {
-    gaps.sum(gap => spans.shared(gap, span)) == spans.minutes_covered(gaps, span)
+    gaps.sum(gap => spans.shared(gap, span.start, span.end))
+      == spans.minutes_covered(gaps, span.start, span.end)
   } by {
-    spans.parts_add_up(gaps, span)
+    spans.parts_add_up(gaps, span.start, span.end)
   }
 
   stretch = Stretch { span, demands: inside, shortest_gap, free }

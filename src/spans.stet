@@ -1,4 +1,5 @@
 // Spans of time, in whole minutes on the wall clock.
+part proofs/spans
 
 // It includes `start` and leaves out `end`, so two spans can touch without overlapping.
 pub data Span { start: Int, end: Int } where start <= end
@@ -97,31 +98,23 @@ pub fn without(open: [Span], busy: [Span]) -> List<Span> {
   gaps
 }
 
-pub spec fn minutes_covered(spans: [Span], window: Span) -> Int {
-  range_list(window.start, window.end).count(minute => covers(spans, minute))
-}
+// The same as `are_apart`, for code to test.
+pub fn are_separate(spans: [Span]) -> Bool {
+  claim result == are_apart(spans)
 
-// Adding up the spans' parts of a window is the same as counting its minutes one by one.
-pub proof fn parts_add_up(spans: [Span], window: Span) {
-  require are_apart(spans)
-  claim spans.sum(span => shared(span, window)) == minutes_covered(spans, window)
-  decreases spans.size
+  for at, span in spans {
+    invariant are_apart(spans[..at])
 
-  if spans.last() is some(last) {
-    rest = spans[..spans.size - 1]
-    parts_add_up(rest, window)
-    one_more_span(rest, last, window.start, window.end)
+    if span.start == span.end or (at > 0 and span.start <= spans[at - 1].end) { return false }
   }
+
+  true
 }
 
-pub spec fn shared(a: Span, b: Span) -> Int { max(min(a.end, b.end) - max(a.start, b.start), 0) }
+pub spec fn minutes_covered(spans: [Span], from: Int, to: Int) -> Int {
+  range_list(from, to).count(minute => covers(spans, minute))
+}
 
-proof fn one_more_span(spans: [Span], last: Span, from: Int, to: Int) {
-  require from <= to, every span in spans { span.end <= last.start }
-  claim range_list(from, to).count(minute => covers(spans + [last], minute))
-    == range_list(from, to).count(minute => covers(spans, minute))
-      + max(min(last.end, to) - max(last.start, from), 0)
-  decreases to - from
-
-  if from < to { one_more_span(spans, last, from, to - 1) }
+pub spec fn shared(span: Span, from: Int, to: Int) -> Int {
+  max(min(span.end, to) - max(span.start, from), 0)
 }

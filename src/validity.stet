@@ -1,37 +1,65 @@
 // Says whether a plan is right. Every plan is checked here before it's shown, so this is kept
 // plain, and shares no logic with the search.
+part proofs/validity
+
+import ./spans
 import ./week { Block, Task, Week }
 
 // The promises that a valid plan is proved to keep, put as a user would put them.
 pub spec fn keeps_promises(week: Week, blocks: [Block]) -> Bool {
   (every block in blocks { is_sound(week, block) })
     and are_apart(blocks)
-    and every i in 0..week.tasks.size { work_on(blocks, i) == week.tasks[i].estimate }
+    and every i, task in week.tasks {
+      is_worked(task, blocks_of(blocks, i))
+        and is_done(week, task, blocks_of(blocks, i), task.due)
+        and every earlier in task.after { waits_for(week, blocks, i, earlier) }
+    }
 }
 
-spec fn are_apart(blocks: [Block]) -> Bool {
+pub spec fn is_sound(week: Week, block: Block) -> Bool {
+  block.task < week.tasks.size
+    and block.warm_up >= 0
+    and block.work >= week.tasks[block.task].minimum
+    and block.start >= week.start
+    and block.start >= week.tasks[block.task].not_before
+    and end_of(block) <= week.tasks[block.task].due
+    and every minute in block.start..end_of(block) { week.is_free(minute) }
+}
+
+pub spec fn are_apart(blocks: [Block]) -> Bool {
   every i in 0..blocks.size {
     every j in 0..i { end_of(blocks[j]) <= blocks[i].start }
   }
 }
 
-spec fn work_on(blocks: [Block], task: Int) -> Int {
-  blocks.filter(block => block.task == task).sum(block => block.work)
+// The task's own blocks hold exactly its estimate, and each but the first has a warm-up on top.
+pub spec fn is_worked(task: Task, own: [Block]) -> Bool {
+  own.sum(block => block.work) == task.estimate and every i, block in own {
+    block.warm_up == if i == 0 { 0 } else { task.warm_up }
+  }
 }
 
-spec fn is_sound(week: Week, block: Block) -> Bool {
-  block.task < week.tasks.size
-    and block.warm_up >= 0
-    and block.work >= week.tasks[block.task].minimum
-    and end_of(block) <= week.tasks[block.task].due
-    and every minute in block.start..end_of(block) { week.is_free(minute) }
+// All of the task's own blocks, and the review after them, are over at `time`.
+pub spec fn is_done(week: Week, task: Task, own: [Block], time: Int) -> Bool {
+  every block in own { week.is_reviewed(task, end_of(block), time) }
 }
 
-spec fn end_of(block: Block) -> Int { block.start + block.warm_up + block.work }
+// No block of the later task starts until the earlier one is done.
+pub spec fn waits_for(week: Week, blocks: [Block], later: Int, earlier: Int) -> Bool {
+  0 <= earlier < week.tasks.size and every block in blocks_of(blocks, later) {
+    is_done(week, week.tasks[earlier], blocks_of(blocks, earlier), block.start)
+  }
+}
+
+pub spec fn blocks_of(blocks: [Block], task: Int) -> [Block] {
+  blocks.filter(block => block.task == task)
+}
+
+pub spec fn end_of(block: Block) -> Int { block.start + block.warm_up + block.work }
 
 // The blocks have to be in order of time.
 pub fn is_valid(week: Week, blocks: [Block]) -> Bool {
-  claim if result { keeps_promises(week, blocks) }
+  claim result == keeps_promises(week, blocks)
 
   blocks.all(block => is_allowed(week, block))
     and are_in_order(blocks)
@@ -39,9 +67,21 @@ pub fn is_valid(week: Week, blocks: [Block]) -> Bool {
 }
 
 fn is_allowed(week: Week, block: Block) -> Bool {
-  claim if result { is_sound(week, block) }
+  claim result == is_sound(week, block)
 
   task = week.tasks.get(block.task) else return false
+  prove if is_sound(week, block) {
+    any hours in week.hours { hours.start <= block.start and end_of(block) <= hours.end }
+  } by {
+    spans.run_is_in_one_span(week.hours, block.start, end_of(block))
+  }
+
+  prove every meeting in week.meetings {
+    if meeting.span.start < meeting.span.end and block.start < meeting.span.end {
+      not week.is_free(max(meeting.span.start, block.start))
+    }
+  }
+
   block.warm_up >= 0
     and block.work >= task.minimum
     and block.start >= max(task.not_before, week.start)
@@ -53,11 +93,12 @@ fn is_allowed(week: Week, block: Block) -> Bool {
 }
 
 fn are_in_order(blocks: [Block]) -> Bool {
-  claim if result { are_apart(blocks) }
+  claim result == are_apart(blocks)
 
   var latest_end = Int.min_value()
   for at, block in blocks {
     invariant are_apart(blocks[..at]) and every done in blocks[..at] { end_of(done) <= latest_end }
+    invariant latest_end == Int.min_value() or any j in 0..at { end_of(blocks[j]) == latest_end }
 
     if block.start < latest_end { return false }
     latest_end = max(latest_end, block.end())
@@ -67,20 +108,27 @@ fn are_in_order(blocks: [Block]) -> Bool {
 }
 
 fn are_all_finished(week: Week, blocks: [Block]) -> Bool {
-  claim if result {
-    every i in 0..week.tasks.size { work_on(blocks, i) == week.tasks[i].estimate }
-  }
+  proved require are_apart(blocks) and every block in blocks { is_sound(week, block) }
+  claim result == keeps_promises(week, blocks)
 
   for index, task in week.tasks {
+    invariant every i in 0..index {
+      is_worked(week.tasks[i], blocks_of(blocks, i))
+        and is_done(week, week.tasks[i], blocks_of(blocks, i), week.tasks[i].due)
+        and every earlier in week.tasks[i].after { waits_for(week, blocks, i, earlier) }
+    }
+
     own = blocks.filter(block => block.task == index)
     if own.sum(block => block.work) != task.estimate or not pays_to_resume(task, own) {
       return false
     }
 
-    if not is_done_by(week, task, own[own.size - 1], task.due) { return false }
-    for earlier in task.after {
-      last = blocks.last_where(block => block.task == earlier) else return false
-      if not is_done_by(week, week.tasks[earlier], last, own[0].start) { return false }
+    if not is_done_by(week, blocks, index, task.due) { return false }
+    for at, earlier in task.after {
+      invariant every checked in task.after[..at] { waits_for(week, blocks, index, checked) }
+
+      proof first_block_waits_longest(week, blocks, index, earlier)
+      if not is_done_by(week, blocks, earlier, own[0].start) { return false }
     }
   }
 
@@ -92,7 +140,25 @@ fn pays_to_resume(task: Task, own: [Block]) -> Bool {
 }
 
 // Whether the task's last block and its review are both over at `time`.
-fn is_done_by(week: Week, task: Task, last: Block, time: Int) -> Bool {
+fn is_done_by(week: Week, blocks: [Block], task: Size, time: Int) -> Bool {
+  proved require task < week.tasks.size
+  proved require are_apart(blocks) and every block in blocks { is_sound(week, block) }
+  claim result
+    == (blocks_of(blocks, task).size > 0
+      and is_done(week, week.tasks[task], blocks_of(blocks, task), time))
+
+  last = blocks.last_where(block => block.task == task) else return false
+  prove blocks_of(blocks, task).has(last)
+  prove every block in blocks_of(blocks, task) { end_of(block) <= end_of(last) }
+  if last.end() > time { return false }
   waited = week.hours.sum(hours => max(min(hours.end, time) - max(hours.start, last.end()), 0))
-  last.end() <= time and waited >= task.review
+  proof spans.parts_add_up(week.hours, end_of(last), time)
+  prove waited == spans.minutes_covered(week.hours, end_of(last), time)
+  prove every block in blocks_of(blocks, task) {
+    spans.minutes_covered(week.hours, end_of(block), time) >= waited
+  } by {
+    spans.minutes_add_up(week.hours, end_of(block), end_of(last), time)
+  }
+
+  waited >= week.tasks[task].review
 }

@@ -23,11 +23,15 @@ pub data Meeting { name: Text, span: Span, is_optional: Bool = false }
 // The time to plan, which may be more or less than seven days.
 pub data Week {
   start: Int,
-  // The working hours from `start` to the last deadline, in order and apart.
+  // The working hours from `start` to the last deadline.
   hours: List<Span>,
   meetings: List<Meeting>,
-  // A task comes after those that it waits for.
   tasks: List<Task>,
+} where spans.are_separate(hours) and are_in_waiting_order(tasks)
+
+// Whether each task comes after those that it waits for.
+fn are_in_waiting_order(tasks: [Task]) -> Bool {
+  every i, task in tasks { task.after.all(earlier => earlier < i) }
 }
 
 // One sitting at a task, which is its warm-up and then its work.
@@ -50,6 +54,15 @@ pub spec fn Week.has_gaps(self, gaps: [Span]) -> Bool {
 pub spec fn Week.is_free(self, minute: Int) -> Bool {
   spans.covers(@hours, minute)
     and not any meeting in @meetings { meeting.span.start <= minute < meeting.span.end }
+}
+
+pub spec fn Week.free_minutes(self, from: Int, to: Int) -> Int {
+  range_list(from, to).count(minute => @is_free(minute))
+}
+
+// Whether work that's sent for review at `sent` is back by `time`.
+pub spec fn Week.is_reviewed(self, task: Task, sent: Int, time: Int) -> Bool {
+  sent <= time and spans.minutes_covered(@hours, sent, time) >= task.review
 }
 
 // Reviews run on the `working` clock, since reviewers aren't in your meetings. Your own work runs
