@@ -70,9 +70,13 @@ pub spec fn Week.is_reviewed(self, task: Task, sent: Int, time: Int) -> Bool {
 pub data Clocks { working: Timeline, free: Timeline }
 
 pub fn Week.clocks(self) -> Clocks {
-  claim @has_gaps(result.free.spans)
+  claim @has_clocks(result)
 
   Clocks { working: Timeline(@hours), free: Timeline(@gaps()) }
+}
+
+pub spec fn Week.has_clocks(self, clocks: Clocks) -> Bool {
+  clocks.working.spans == @hours and @has_gaps(clocks.free.spans)
 }
 
 // Returns the same week without the meetings at these positions.
