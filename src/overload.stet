@@ -49,7 +49,7 @@ pub spec fn is_overloaded(week: Week, stretch: Stretch) -> Bool {
 
 // Returns the stretches whose required work exceeds all of their free time, in order.
 pub fn overloaded(week: Week, clocks: Clocks) -> List<Stretch> {
-  proved require week.has_gaps(clocks.free.spans)
+  proved require week.has_clocks(clocks)
   claim every stretch in result { is_overloaded(week, stretch) }
 
   // A chain of tasks that's too long squeezes its tight windows from both ends, and would be
@@ -62,6 +62,8 @@ pub fn overloaded(week: Week, clocks: Clocks) -> List<Stretch> {
 // Returns the stretches whose free time is in pieces too short for their tasks. If tasks of several
 // minimum lengths have that trouble, it reports on the shortest.
 pub fn fragmented(week: Week, clocks: Clocks) -> List<Stretch> {
+  proved require week.has_clocks(clocks)
+
   all = demands(week, clocks.free, windows.tight(week, clocks))
   for shortest in Set.of(week.tasks.map(task => task.minimum)).keys().sorted() {
     long_enough = all.filter(demand => week.tasks[demand.task].minimum >= shortest)

@@ -60,6 +60,16 @@ pub spec fn Week.free_minutes(self, from: Int, to: Int) -> Int {
   range_list(from, to).count(minute => @is_free(minute))
 }
 
+pub proof fn Week.gaps_count(self, gaps: [Span], from: Int, to: Int) {
+  require @has_gaps(gaps), Int.min_value() <= from, to <= Int.max_value()
+  claim spans.minutes_covered(gaps, from, to) == @free_minutes(from, to)
+}
+
+// Whether there are enough free minutes for the task's estimate between the two times.
+pub spec fn Week.has_room(self, task: Task, start: Int, end: Int) -> Bool {
+  start <= end and @free_minutes(start, end) >= task.estimate
+}
+
 // Whether work that's sent for review at `sent` is back by `time`.
 pub spec fn Week.is_reviewed(self, task: Task, sent: Int, time: Int) -> Bool {
   sent <= time and spans.minutes_covered(@hours, sent, time) >= task.review
