@@ -19,7 +19,48 @@ pub type Stretch {
 
 pub fn Stretch.required(self) -> Int { @demands.sum(demand => demand.minutes()) }
 
+// The stretch needs more minutes than it has free, in gaps of any length.
+pub spec fn is_overloaded(week: Week, stretch: Stretch) -> Bool {
+  is_short(week, stretch)
+    and stretch.shortest_gap == 1
+    and stretch.free == week.free_minutes(stretch.span.start, stretch.span.end)
+}
+
+// The stretch needs more minutes than it has free in gaps that its tasks could use.
+pub spec fn is_short(week: Week, stretch: Stretch) -> Bool {
+  are_required(week, stretch.demands, stretch.shortest_gap)
+    and (every demand in stretch.demands {
+      stretch.span.start <= demand.window.start and demand.window.end <= stretch.span.end
+    })
+    and stretch.demands.sum(demand => demand.work + demand.warm_up) > stretch.free
+    and any gaps: List<Span> {
+      week.has_gaps_in(stretch.span, gaps)
+        and stretch.free == minutes_in_long(gaps, stretch.shortest_gap)
+    }
+}
+
+pub spec fn minutes_in_long(gaps: [Span], shortest: Int) -> Int {
+  gaps.sum(gap => if gap.end - gap.start >= shortest { gap.end - gap.start } else { 0 })
+}
+
+// No task is counted twice, and none could use a gap that's under `shortest_gap`.
+pub spec fn are_required(week: Week, all: [Demand], shortest_gap: Int) -> Bool {
+  all.all_distinct(demand => demand.task) and every demand in all {
+    is_required(week, demand) and week.tasks[demand.task].minimum >= shortest_gap
+  }
+}
+
+// It's the estimate of one of the week's tasks, which can't be worked on outside the window.
+pub spec fn is_required(week: Week, demand: Demand) -> Bool {
+  demand.task < week.tasks.size
+    and demand.work == week.tasks[demand.task].estimate
+    and windows.confines(week, demand.task, demand.window)
+}
+
 fn demands(week: Week, free: Timeline, task_windows: [Span]) -> List<Demand> {
+  proved require week.has_gaps(free.spans) and windows.are_windows(week, task_windows)
+  claim are_required(week, result, 1)
+
   List.filled_by(week.tasks.size, i => {
     task = week.tasks[i]
     warm_up = task.warm_up * fewest_resumes(task, free.within(task_windows[i]))
@@ -40,13 +81,6 @@ fn fewest_resumes(task: Task, gaps: [Span]) -> Int {
   resumes
 }
 
-// The stretch's tasks need more minutes than it has free, and the free time that it gives is right.
-pub spec fn is_overloaded(week: Week, stretch: Stretch) -> Bool {
-  stretch.demands.sum(demand => demand.work + demand.warm_up) > stretch.free
-    and stretch.free
-      == range_list(stretch.span.start, stretch.span.end).count(minute => week.is_free(minute))
-}
-
 // Returns the stretches whose required work exceeds all of their free time, in order.
 pub fn overloaded(week: Week, clocks: Clocks) -> List<Stretch> {
   proved require week.has_clocks(clocks)
@@ -54,20 +88,22 @@ pub fn overloaded(week: Week, clocks: Clocks) -> List<Stretch> {
 
   // A chain of tasks that's too long squeezes its tight windows from both ends, and would be
   // reported once for each task. So the loose ones go first.
-  found = short_stretches(clocks.free, demands(week, clocks.free, windows.loose(week, clocks)), 1)
+  found =
+    short_stretches(week, clocks.free, demands(week, clocks.free, windows.loose(week, clocks)), 1)
   if not found.is_empty() { return found }
-  short_stretches(clocks.free, demands(week, clocks.free, windows.tight(week, clocks)), 1)
+  short_stretches(week, clocks.free, demands(week, clocks.free, windows.tight(week, clocks)), 1)
 }
 
 // Returns the stretches whose free time is in pieces too short for their tasks. If tasks of several
 // minimum lengths have that trouble, it reports on the shortest.
 pub fn fragmented(week: Week, clocks: Clocks) -> List<Stretch> {
   proved require week.has_clocks(clocks)
+  claim every stretch in result { is_short(week, stretch) }
 
   all = demands(week, clocks.free, windows.tight(week, clocks))
   for shortest in Set.of(week.tasks.map(task => task.minimum)).keys().sorted() {
     long_enough = all.filter(demand => week.tasks[demand.task].minimum >= shortest)
-    found = short_stretches(clocks.free, long_enough, shortest)
+    found = short_stretches(week, clocks.free, long_enough, shortest)
     if not found.is_empty() { return found }
   }
 
@@ -75,15 +111,24 @@ pub fn fragmented(week: Week, clocks: Clocks) -> List<Stretch> {
 }
 
 // Takes the worst stretch, and then looks for others before it and after it.
-fn short_stretches(free: Timeline, all: [Demand], shortest_gap: Int) -> List<Stretch> {
-  claim every stretch in result { is_short(free.spans, stretch, shortest_gap) }
+fn short_stretches(week: Week, free: Timeline, all: [Demand], shortest_gap: Int) -> List<Stretch> {
+  proved require week.has_gaps(free.spans) and are_required(week, all, shortest_gap)
+  claim every stretch in result { is_short(week, stretch) }
+  claim every stretch in result {
+    if shortest_gap == 1 { is_overloaded(week, stretch) }
+  }
 
   long_gaps = free.at_least(shortest_gap)
   var found = List<Stretch>()
   var groups: List<List<Demand>> = [all.sorted_by(demand => demand.window.end)]
   while groups.pop() is some(group) {
+    invariant every waiting in groups { are_required(week, waiting, shortest_gap) }
+    invariant every stretch in found {
+      is_short(week, stretch) and if shortest_gap == 1 { is_overloaded(week, stretch) }
+    }
+
     span = worst_span(long_gaps, group, shortest_gap) else continue
-    found.push(measure(free.spans, group, span, shortest_gap))
+    found.push(measure(week, free, group, span, shortest_gap))
     outside = group.filter(demand => not span.contains(demand.window))
     groups.push(
       outside.filter(demand => demand.window.start < span.start and demand.window.end <= span.start)
@@ -117,33 +162,23 @@ fn worst_span(long_gaps: Timeline, by_end: [Demand], shortest_gap: Int) -> Span?
   worst
 }
 
-spec fn is_short(gaps: [Span], stretch: Stretch, shortest_gap: Int) -> Bool {
-  stretch.demands.sum(demand => demand.work + demand.warm_up) > stretch.free
-    and if shortest_gap == 1 and spans.are_apart(gaps) {
-      stretch.free == spans.minutes_covered(gaps, stretch.span.start, stretch.span.end)
-    }
-}
-
 // Counts the stretch again, in the plainest way, so that a slip in `worst_span` can't be reported.
-fn measure(gaps: [Span], all: [Demand], span: Span, shortest_gap: Int) -> Stretch {
-  claim is_short(gaps, result, shortest_gap)
+fn measure(week: Week, free: Timeline, all: [Demand], span: Span, shortest_gap: Int) -> Stretch {
+  proved require week.has_gaps(free.spans) and are_required(week, all, shortest_gap)
+  claim is_short(week, result) and result.shortest_gap == shortest_gap
+  claim if shortest_gap == 1 { is_overloaded(week, result) }
 
-  inside = all.filter(demand => span.contains(demand.window))
-  free = gaps.sum(gap => if gap.shared_minutes(span) >= shortest_gap {
-    gap.shared_minutes(span)
-  } else {
-    0
-  })
-
-  prove if spans.are_apart(gaps) {
-    gaps.sum(gap => spans.shared(gap, span.start, span.end))
-      == spans.minutes_covered(gaps, span.start, span.end)
-  } by {
-    spans.parts_add_up(gaps, span.start, span.end)
+  gaps = free.within(span)
+  prove week.has_gaps_in(span, gaps)
+  proof week.gaps_in_add_up(span, gaps)
+  stretch = Stretch {
+    span,
+    demands: all.filter(demand => span.contains(demand.window)),
+    shortest_gap,
+    free: gaps.sum(gap => if gap.length() >= shortest_gap { gap.length() } else { 0 }),
   }
 
-  stretch = Stretch { span, demands: inside, shortest_gap, free }
-  if stretch.required() <= free {
+  if stretch.required() <= stretch.free {
     panic("a stretch that was found to be short has enough time")
   }
 

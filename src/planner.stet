@@ -22,6 +22,10 @@ pub fn plan(week: Week, edit effort: Int) -> Verdict {
     stretches.size > 0 and every stretch in stretches { overload.is_overloaded(week, stretch) }
   }
 
+  claim if result is :fragmented(stretches) {
+    stretches.size > 0 and every stretch in stretches { overload.is_short(week, stretch) }
+  }
+
   clocks = week.clocks()
   overloaded = overload.overloaded(week, clocks)
   if not overloaded.is_empty() { return :impossible(overloaded) }

@@ -1,4 +1,6 @@
 // What the planner is given, and what it gives back. Times and lengths are in minutes.
+part proofs/week
+
 import ./spans { Span }
 import ./timeline { Timeline }
 
@@ -51,6 +53,13 @@ pub spec fn Week.has_gaps(self, gaps: [Span]) -> Bool {
   spans.are_apart(gaps) and every minute: Int { spans.covers(gaps, minute) == @is_free(minute) }
 }
 
+// The same, for just the gaps and parts of gaps that are inside `window`.
+pub spec fn Week.has_gaps_in(self, window: Span, gaps: [Span]) -> Bool {
+  spans.are_apart(gaps) and every minute: Int {
+    spans.covers(gaps, minute) == (window.start <= minute < window.end and @is_free(minute))
+  }
+}
+
 pub spec fn Week.is_free(self, minute: Int) -> Bool {
   spans.covers(@hours, minute)
     and not any meeting in @meetings { meeting.span.start <= minute < meeting.span.end }
@@ -58,11 +67,6 @@ pub spec fn Week.is_free(self, minute: Int) -> Bool {
 
 pub spec fn Week.free_minutes(self, from: Int, to: Int) -> Int {
   range_list(from, to).count(minute => @is_free(minute))
-}
-
-pub proof fn Week.gaps_count(self, gaps: [Span], from: Int, to: Int) {
-  require @has_gaps(gaps), Int.min_value() <= from, to <= Int.max_value()
-  claim spans.minutes_covered(gaps, from, to) == @free_minutes(from, to)
 }
 
 // Whether there are enough free minutes for the task's estimate between the two times.
