@@ -1,7 +1,10 @@
 // Finds the stretches of time that have more work in them than they can hold.
+part proofs/overload
+
 import ./spans { Span }
 import ./timeline { Timeline }
-import ./week { Clocks, Task, Week }
+import ./validity
+import ./week { Block, Clocks, Task, Week }
 import ./windows
 
 // What any valid plan has to spend on a task, and when.
@@ -55,25 +58,56 @@ pub spec fn is_required(week: Week, demand: Demand) -> Bool {
   demand.task < week.tasks.size
     and demand.work == week.tasks[demand.task].estimate
     and windows.confines(week, demand.task, demand.window)
+    and any resumes: Int {
+      demand.warm_up == week.tasks[demand.task].warm_up * resumes
+        and must_resume(week, week.tasks[demand.task], demand.window, resumes)
+    }
+}
+
+// The task can't be worked in the window with fewer resumes, even if it has the window to itself.
+// That's so of any number if it doesn't fit at all, so each resume also needs a gap to happen in.
+pub spec fn must_resume(week: Week, task: Task, window: Span, resumes: Int) -> Bool {
+  (every own: List<Block> {
+    if validity.fit_in(week, own, window) and validity.is_worked(task, own) { own.size > resumes }
+  })
+    and (resumes == 0 or any gaps: List<Span> {
+      week.has_gaps_in(window, gaps)
+        and 0 < resumes < gaps.count(gap => gap.end - gap.start >= task.warm_up + task.minimum)
+    })
 }
 
 fn demands(week: Week, free: Timeline, task_windows: [Span]) -> List<Demand> {
   proved require week.has_gaps(free.spans) and windows.are_windows(week, task_windows)
   claim are_required(week, result, 1)
 
-  List.filled_by(week.tasks.size, i => {
-    task = week.tasks[i]
-    warm_up = task.warm_up * fewest_resumes(task, free.within(task_windows[i]))
-    Demand { task: i, window: task_windows[i], work: task.estimate, warm_up }
-  })
+  List.filled_by(week.tasks.size, i => demand_of(week, free, i, task_windows[i]))
+}
+
+fn demand_of(week: Week, free: Timeline, i: Size, window: Span) -> Demand {
+  proved require week.has_gaps(free.spans) and windows.confines(week, i, window)
+  claim result.task == i and is_required(week, result)
+
+  task = week.tasks[i]
+  gaps = free.within(window)
+  resumes = fewest_resumes(task, gaps)
+  proof resumes_are_needed(week, task, window, gaps, resumes)
+  Demand { task: i, window, work: task.estimate, warm_up: task.warm_up * resumes }
 }
 
 // How often the task would resume even if it had the longest gaps to itself.
 fn fewest_resumes(task: Task, gaps: [Span]) -> Int {
+  claim result == 0 or is_too_few(task, gaps, result)
+
+  lengths = gaps.map(gap => gap.length()).sorted().reversed()
+  prove is_permutation(lengths, gaps.map(gap => gap.end - gap.start))
   var left = task.estimate, resumes = 0
-  for i, length in gaps.map(gap => gap.length()).sorted().reversed() {
+  for i, length in lengths {
+    invariant left == task.estimate - lengths[..i].sum() + max(i - 1, 0) * task.warm_up
+    invariant resumes == 0 or is_too_few(task, gaps, resumes)
+
     work = if i == 0 { length } else { length - task.warm_up }
     if left <= 0 or work < task.minimum { break }
+    prove if i > 0 { is_too_few(task, gaps, i) } by { longest_are_too_few(task, gaps, lengths, i) }
     left -= work
     resumes = i
   }

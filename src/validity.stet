@@ -2,7 +2,7 @@
 // plain, and shares no logic with the search.
 part proofs/validity
 
-import ./spans
+import ./spans { Span }
 import ./week { Block, Task, Week }
 
 // The promises that a valid plan is proved to keep, put as a user would put them.
@@ -48,6 +48,14 @@ pub spec fn is_done(week: Week, task: Task, own: [Block], time: Int) -> Bool {
 pub spec fn waits_for(week: Week, blocks: [Block], later: Int, earlier: Int) -> Bool {
   0 <= earlier < week.tasks.size and every block in blocks_of(blocks, later) {
     is_done(week, week.tasks[earlier], blocks_of(blocks, earlier), block.start)
+  }
+}
+
+// The blocks take only free minutes of the window, and none twice.
+pub spec fn fit_in(week: Week, blocks: [Block], window: Span) -> Bool {
+  are_apart(blocks) and every block in blocks {
+    window.start <= block.start < end_of(block) <= window.end
+      and every minute in block.start..end_of(block) { week.is_free(minute) }
   }
 }
 

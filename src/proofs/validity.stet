@@ -31,3 +31,81 @@ proof fn first_block_waits_longest(week: Week, blocks: [Block], later: Int, earl
     spans.minutes_add_up(week.hours, end_of(sent), first.start, block.start)
   }
 }
+
+// A length's minutes beyond `allowance`, if it's at least `shortest`. Two lengths are never worth
+// more than their total, so the blocks in a gap are never worth more than the gap.
+pub spec fn worth(length: Int, shortest: Int, allowance: Int) -> Int {
+  if length >= shortest { length - allowance } else { 0 }
+}
+
+pub proof fn blocks_are_worth_less(
+  week: Week,
+  blocks: [Block],
+  window: Span,
+  gaps: [Span],
+  shortest: Int,
+  allowance: Int,
+) {
+  require fit_in(week, blocks, window), week.has_gaps_in(window, gaps), 0 <= allowance <= shortest
+  claim blocks.sum(block => worth(block.warm_up + block.work, shortest, allowance))
+    <= gaps.sum(gap => worth(gap.end - gap.start, shortest, allowance))
+
+  prove every block in blocks {
+    any gap in gaps { gap.start <= block.start and end_of(block) <= gap.end }
+  } by {
+    spans.run_is_in_one_span(gaps, block.start, end_of(block))
+  }
+
+  worth_until(blocks, gaps, window.end, shortest, allowance)
+  sum_le(
+    gaps,
+    gap => worth(min(gap.end, window.end) - gap.start, shortest, allowance),
+    gap => worth(gap.end - gap.start, shortest, allowance),
+  )
+}
+
+proof fn worth_until(blocks: [Block], gaps: [Span], time: Int, shortest: Int, allowance: Int) {
+  require are_apart(blocks), 0 <= allowance <= shortest
+  require every block in blocks {
+    block.start < end_of(block) <= time
+      and any gap in gaps { gap.start <= block.start and end_of(block) <= gap.end }
+  }
+
+  claim blocks.sum(block => worth(block.warm_up + block.work, shortest, allowance))
+    <= gaps.sum(gap => worth(min(gap.end, time) - gap.start, shortest, allowance))
+  decreases blocks.size
+
+  if blocks.last() is some(last) {
+    worth_until(blocks[..blocks.size - 1], gaps, last.start, shortest, allowance)
+    one_more_block(last, gaps, time, shortest, allowance)
+  }
+}
+
+proof fn one_more_block(block: Block, gaps: [Span], time: Int, shortest: Int, allowance: Int) {
+  require block.start < end_of(block) <= time, 0 <= allowance <= shortest
+  claim gaps.sum(gap => worth(min(gap.end, time) - gap.start, shortest, allowance))
+    >= gaps.sum(gap => worth(min(gap.end, block.start) - gap.start, shortest, allowance))
+      + if any gap in gaps { gap.start <= block.start and end_of(block) <= gap.end } {
+        worth(block.warm_up + block.work, shortest, allowance)
+      } else {
+        0
+      }
+
+  decreases gaps.size
+
+  if gaps.size > 0 {
+    one_more_block(block, gaps[..gaps.size - 1], time, shortest, allowance)
+  }
+}
+
+pub proof fn warm_ups_add_up(task: Task, own: [Block]) {
+  require is_worked(task, own)
+  claim own.size > 0
+  claim own.sum(block => block.warm_up + block.work)
+    == task.estimate + (own.size - 1) * task.warm_up
+
+  prove own.size > 0
+
+  sum_bounds(own[1..], block => block.warm_up, task.warm_up, task.warm_up)
+  prove own == [own[0]] + own[1..]
+}
