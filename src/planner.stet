@@ -26,12 +26,20 @@ pub fn plan(week: Week, edit effort: Int) -> Verdict {
     stretches.size > 0 and every stretch in stretches { overload.is_short(week, stretch) }
   }
 
+  claim if result is :impossible(_) | :fragmented(_) { validity.has_no_plan(week) }
+
   clocks = week.clocks()
   overloaded = overload.overloaded(week, clocks)
-  if not overloaded.is_empty() { return :impossible(overloaded) }
+  if not overloaded.is_empty() {
+    proof overload.rules_out_a_plan(week, overloaded[0])
+    return :impossible(overloaded)
+  }
 
   fragmented = overload.fragmented(week, clocks)
-  if not fragmented.is_empty() { return :fragmented(fragmented) }
+  if not fragmented.is_empty() {
+    proof overload.rules_out_a_plan(week, fragmented[0])
+    return :fragmented(fragmented)
+  }
 
   match search.find_plan(week, edit effort) {
     :found(blocks) => {

@@ -16,6 +16,10 @@ pub spec fn keeps_promises(week: Week, blocks: [Block]) -> Bool {
     }
 }
 
+pub spec fn has_no_plan(week: Week) -> Bool {
+  every blocks: List<Block> { not keeps_promises(week, blocks) }
+}
+
 pub spec fn is_sound(week: Week, block: Block) -> Bool {
   block.task < week.tasks.size
     and block.warm_up >= 0

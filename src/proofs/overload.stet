@@ -1,6 +1,6 @@
 part of overload
 
-import ../validity { worth }
+import ../validity { blocks_of, end_of, keeps_promises, worth }
 
 // Any `count` blocks hold at most `level` minutes each, plus all that the gaps have beyond `level`.
 // For some level, that's less than the task and its warm-ups need. There's another gap to use, too.
@@ -61,5 +61,98 @@ proof fn resumes_are_needed(week: Week, task: Task, window: Span, gaps: List<Spa
       <= own.sum(block => worth(block.warm_up + block.work, level, level) + level)
     prove own.sum(block => block.warm_up + block.work)
       <= own.size * level + own.sum(block => worth(block.warm_up + block.work, level, level))
+  }
+}
+
+// Any plan would have to put more minutes in the stretch's gaps than they hold.
+pub proof fn rules_out_a_plan(week: Week, stretch: Stretch) {
+  require is_short(week, stretch)
+  claim validity.has_no_plan(week)
+
+  prove every blocks: List<Block> {
+    every gaps: List<Span> {
+      if keeps_promises(week, blocks) and week.has_gaps_in(stretch.span, gaps) {
+        stretch.demands.sum(demand => demand.work + demand.warm_up)
+          <= minutes_in_long(gaps, stretch.shortest_gap)
+      }
+    }
+  } by {
+    plan_fits_the_gaps(week, blocks, stretch, gaps)
+  }
+}
+
+spec fn is_for(all: [Demand], block: Block) -> Bool {
+  any demand in all { demand.task == block.task }
+}
+
+proof fn plan_fits_the_gaps(week: Week, blocks: List<Block>, stretch: Stretch, gaps: [Span]) {
+  require is_short(week, stretch),
+    keeps_promises(week, blocks),
+    week.has_gaps_in(stretch.span, gaps)
+  claim stretch.demands.sum(demand => demand.work + demand.warm_up)
+    <= minutes_in_long(gaps, stretch.shortest_gap)
+
+  inside = blocks.filter(block => is_for(stretch.demands, block))
+  shortest = max(stretch.shortest_gap, 0)
+  plan_meets_all(week, blocks, stretch.demands, stretch.shortest_gap)
+  filter_sum(blocks, block => is_for(stretch.demands, block), block => block.warm_up + block.work)
+  validity.some_stay_apart(blocks, block => is_for(stretch.demands, block))
+  prove every demand in stretch.demands {
+    every block in blocks_of(blocks, demand.task) {
+      stretch.span.start <= block.start and end_of(block) <= stretch.span.end
+    }
+  } by {
+    windows.plans_stay_inside(week, blocks, demand.task, demand.window)
+  }
+
+  prove every block in inside {
+    stretch.span.start <= block.start and end_of(block) <= stretch.span.end
+  } by {
+    prove blocks_of(blocks, block.task).has(block)
+  }
+
+  prove every block in inside { block.warm_up + block.work >= shortest }
+  validity.blocks_are_worth_less(week, inside, stretch.span, gaps, shortest, 0)
+  sum_same(
+    inside,
+    block => block.warm_up + block.work,
+    block => worth(block.warm_up + block.work, shortest, 0),
+  )
+  prove gaps.sum(gap => worth(gap.end - gap.start, shortest, 0))
+    == minutes_in_long(gaps, stretch.shortest_gap)
+}
+
+proof fn plan_meets_all(week: Week, blocks: List<Block>, all: [Demand], shortest_gap: Int) {
+  require keeps_promises(week, blocks), are_required(week, all, shortest_gap)
+  claim all.sum(demand => demand.work + demand.warm_up)
+    <= blocks.sum(block => if is_for(all, block) { block.warm_up + block.work } else { 0 })
+  decreases all.size
+
+  if all.last() is some(last) {
+    rest = all[..all.size - 1]
+    plan_meets_all(week, blocks, rest, shortest_gap)
+    plan_meets(week, blocks, last)
+    filter_sum(blocks, block => block.task == last.task, block => block.warm_up + block.work)
+    prove every block in blocks {
+      is_for(all, block) == (is_for(rest, block) or block.task == last.task)
+    }
+
+    prove every block in blocks { not (is_for(rest, block) and block.task == last.task) }
+  }
+}
+
+proof fn plan_meets(week: Week, blocks: List<Block>, demand: Demand) {
+  require keeps_promises(week, blocks), is_required(week, demand)
+  claim demand.work + demand.warm_up
+    <= blocks_of(blocks, demand.task).sum(block => block.warm_up + block.work)
+
+  own = blocks_of(blocks, demand.task)
+  task = week.tasks[demand.task]
+  windows.plans_stay_inside(week, blocks, demand.task, demand.window)
+  validity.some_stay_apart(blocks, block => block.task == demand.task)
+  validity.warm_ups_add_up(task, own)
+  prove validity.fit_in(week, own, demand.window)
+  prove every resumes: Int {
+    if must_resume(week, task, demand.window, resumes) { resumes < own.size }
   }
 }

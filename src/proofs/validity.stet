@@ -109,3 +109,20 @@ pub proof fn warm_ups_add_up(task: Task, own: [Block]) {
   sum_bounds(own[1..], block => block.warm_up, task.warm_up, task.warm_up)
   prove own == [own[0]] + own[1..]
 }
+
+pub proof fn blocks_take_free_time(week: Week, blocks: [Block], from: Int, to: Int) {
+  require are_apart(blocks), from <= to
+  require every block in blocks {
+    is_sound(week, block) and from <= block.start and end_of(block) <= to
+  }
+
+  claim blocks.sum(block => block.work) <= week.free_minutes(from, to)
+  decreases blocks.size
+
+  if blocks.last() is some(last) {
+    blocks_take_free_time(week, blocks[..blocks.size - 1], from, last.start)
+    range_list_join(from, last.start, to)
+    range_list_join(last.start, end_of(last), to)
+    prove week.free_minutes(last.start, end_of(last)) == last.warm_up + last.work
+  }
+}
