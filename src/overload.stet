@@ -22,6 +22,14 @@ pub type Stretch {
 
 pub fn Stretch.required(self) -> Int { @demands.sum(demand => demand.minutes()) }
 
+pub spec fn are_overloaded(week: Week, stretches: [Stretch]) -> Bool {
+  stretches.size > 0 and every stretch in stretches { is_overloaded(week, stretch) }
+}
+
+pub spec fn are_short(week: Week, stretches: [Stretch]) -> Bool {
+  stretches.size > 0 and every stretch in stretches { is_short(week, stretch) }
+}
+
 // The stretch needs more minutes than it has free, in gaps of any length.
 pub spec fn is_overloaded(week: Week, stretch: Stretch) -> Bool {
   is_short(week, stretch)

@@ -18,14 +18,8 @@ pub const full_effort = 100_000_000
 pub fn plan(week: Week, edit effort: Int) -> Verdict {
   claim if result is :planned(blocks) { validity.is_valid(week, blocks) }
   claim if result is :planned(blocks) { validity.keeps_promises(week, blocks) }
-  claim if result is :impossible(stretches) {
-    stretches.size > 0 and every stretch in stretches { overload.is_overloaded(week, stretch) }
-  }
-
-  claim if result is :fragmented(stretches) {
-    stretches.size > 0 and every stretch in stretches { overload.is_short(week, stretch) }
-  }
-
+  claim if result is :impossible(stretches) { overload.are_overloaded(week, stretches) }
+  claim if result is :fragmented(stretches) { overload.are_short(week, stretches) }
   claim if result is :impossible(_) | :fragmented(_) { validity.has_no_plan(week) }
 
   clocks = week.clocks()

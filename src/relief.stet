@@ -1,4 +1,6 @@
 // Finds optional meetings to skip, for a week that has no plan.
+part proofs/relief
+
 import ./overload { Stretch }
 import ./planner
 import ./validity
@@ -18,15 +20,26 @@ pub type Relief =
 const trial_effort = planner.full_effort / 100
 
 pub fn find(week: Week) -> Relief {
-  claim if result is :enough(skip) { is_enough(week, skip) }
+  claim is_true(week, result)
+
+  // You're never told that skipping is no use when some choice of meetings would give a plan.
+  claim if result is :still_overloaded(_) {
+    every skip: Skip { not is_enough(week, skip) }
+  }
 
   optional = List.filled_by(week.meetings.size, i => i).filter(i => week.meetings[i].is_optional)
   if optional.is_empty() { return :nothing_optional }
 
   var effort = planner.full_effort
-  all = match planner.plan(week.skipping(optional), edit effort) {
+  rest = week.skipping(optional)
+  prove every i, meeting in week.meetings { optional.has(i) == meeting.is_optional }
+  prove has_just_required_meetings(week, rest)
+  all = match planner.plan(rest, edit effort) {
     :planned(blocks) => Skip { meetings: optional, blocks }
-    :impossible(stretches) => return :still_overloaded(stretches)
+    :impossible(stretches) => {
+      proof no_skip_is_enough(week, rest)
+      return :still_overloaded(stretches)
+    }
     :fragmented(_) | :not_found(_) => return :still_no_plan
   }
 
@@ -37,9 +50,29 @@ pub fn find(week: Week) -> Relief {
   :enough(if cost(week, briefest) < cost(week, fewest) { briefest } else { fewest })
 }
 
+// :still_no_plan only says that the search gave up.
+pub spec fn is_true(week: Week, relief: Relief) -> Bool {
+  match relief {
+    :enough(skip) => is_enough(week, skip)
+    :nothing_optional => every meeting in week.meetings { not meeting.is_optional }
+    :still_overloaded(stretches) => any rest: Week {
+      has_just_required_meetings(week, rest) and overload.are_overloaded(rest, stretches)
+    }
+    :still_no_plan => any meeting in week.meetings { meeting.is_optional }
+  }
+}
+
+pub spec fn has_just_required_meetings(week: Week, rest: Week) -> Bool {
+  week.differs_only_in_meetings(rest)
+    and (every meeting in week.meetings { meeting.is_optional or rest.meetings.has(meeting) })
+    and every meeting in rest.meetings { week.meetings.has(meeting) and not meeting.is_optional }
+}
+
 pub spec fn is_enough(week: Week, skip: Skip) -> Bool {
   (every i in skip.meetings { 0 <= i < week.meetings.size and week.meetings[i].is_optional })
-    and validity.is_valid(week.skipping(skip.meetings), skip.blocks)
+    and any rest: Week {
+      week.leaves(skip.meetings, rest) and validity.keeps_promises(rest, skip.blocks)
+    }
 }
 
 // Takes meetings off the list, in this order, as long as there's still a plan. It tries a batch at

@@ -93,10 +93,21 @@ pub spec fn Week.has_clocks(self, clocks: Clocks) -> Bool {
   clocks.working.spans == @hours and @has_gaps(clocks.free.spans)
 }
 
-// Returns the same week without the meetings at these positions.
+// `rest` is the same week without the meetings at these positions.
+pub spec fn Week.leaves(self, skipped: [Int], rest: Week) -> Bool {
+  @differs_only_in_meetings(rest)
+    and (every i, meeting in @meetings { skipped.has(i) or rest.meetings.has(meeting) })
+    and every kept in rest.meetings {
+      any i, meeting in @meetings { meeting == kept and not skipped.has(i) }
+    }
+}
+
+pub spec fn Week.differs_only_in_meetings(self, other: Week) -> Bool {
+  other.start == @start and other.hours == @hours and other.tasks == @tasks
+}
+
 pub fn Week.skipping(self, skipped: [Int]) -> Week {
-  claim result.start == @start and result.hours == @hours and result.tasks == @tasks
-  claim every i, meeting in @meetings { skipped.has(i) or result.meetings.has(meeting) }
+  claim @leaves(skipped, result)
 
   is_skipped = Set.of(skipped)
   var meetings = List<Meeting>()
