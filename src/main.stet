@@ -13,6 +13,7 @@ import ./relief
 import ./report
 import ./spans { Span }
 import ./task_file
+import ./validity
 
 // Fits tasks into the gaps between meetings, or shows which days are overloaded.
 //
@@ -86,6 +87,9 @@ fn in_file(file: cli.File, e: LineError) -> BadInput {
 }
 
 fn answer(selection: Selection) -> (Exit, Text) {
+  claim if result.0 is :impossible { validity.has_no_plan(selection.week) }
+  claim if result.0 is :planned { not validity.has_no_plan(selection.week) }
+
   week = selection.week
   var effort = planner.full_effort
   (exit, trouble) = match planner.plan(week, edit effort) {

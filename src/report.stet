@@ -1,22 +1,29 @@
-// Writes the planner's answers for a person to read.
+// Writes the planner's answers for a person to read. Each may only be written if it's true.
 import unicode
 import ./notation { clock_text, day_of, day_text, end_text, length_text, start_text }
 import ./overload { Demand, Stretch }
 import ./relief { Relief }
 import ./spans { Span }
+import ./validity
 import ./week { Block, Meeting, Task, Week }
 
 // Each day that has work in it, with its meetings, and then a line for each task.
 pub fn plan(week: Week, blocks: [Block]) -> Text {
+  proved require validity.keeps_promises(week, blocks)
+
   if blocks.is_empty() { return "There's nothing to plan.\n" }
   agenda(week, blocks) + summary(week, blocks)
 }
 
 pub fn impossible(week: Week, stretches: [Stretch]) -> Text {
+  proved require overload.are_overloaded(week, stretches) and validity.has_no_plan(week)
+
   "Impossible: the deadlines can't all hold.\n" + shortages(week, stretches)
 }
 
 pub fn fragmented(week: Week, stretches: [Stretch]) -> Text {
+  proved require overload.are_short(week, stretches)
+
   "No plan found: there's enough free time, but in gaps that are too short.\n"
     + shortages(week, stretches)
 }
@@ -36,6 +43,8 @@ pub fn not_found(week: Week, hardest: Int) -> Text {
 }
 
 pub fn advice(week: Week, found: Relief) -> Text {
+  proved require relief.is_true(week, found)
+
   match found {
     :enough(skip) => meetings_to_skip(skip.meetings.map(i => week.meetings[i]))
     :nothing_optional => "\nThere are no optional meetings to skip.\n"
