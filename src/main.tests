@@ -1,6 +1,8 @@
 // These tests run the real main on a simulated machine.
 import tasks
 import server/scenarios { CommandResult, run_command, start_command, write_file }
+import ./printout
+import ./sketch { Event, Job, Sketch, Slot }
 
 // Monday has gaps of 1h and 2h, and Tuesday has one of 4h.
 const usual_calendar = """
@@ -183,59 +185,56 @@ type Units = Int where 1 <= it <= 16
 data SampleMeeting { day: Weekday, start: Units, length: Units }
 data SampleTask { length: Units, due: Weekday, needs_focus: Bool }
 
-fn clock(minute: Int) -> Text { "{(minute / 60).zero_pad(2)}:{(minute % 60).zero_pad(2)}" }
-
-fn minute_of(text: Str) -> Int {
-  (some(hour), some(minute)) = (text[..2].to_int(), text[3..5].to_int()) else panic("not a time")
-  hour * 60 + minute
-}
-
-// This judges the printed times by the files' own numbers, so it covers the reading and the
-// printing.
-test "the printed blocks keep the rules" (meetings: List<SampleMeeting>, jobs: List<SampleTask>)
-    with scenarios {
-  var is_taken = List.filled_by(5 * 1440, minute => not (9 * 60 <= minute % 1440 < 17 * 60))
-  var calendar_text = ""
-  for meeting in meetings {
-    start = 8 * 60 + meeting.start * 30
-    end = start + meeting.length * 5
-    calendar_text.add("m | 2027-01-{11 + meeting.day} {clock(start)}-{clock(end)}\n")
-    for minute in start..end { is_taken[meeting.day * 1440 + minute] = true }
-  }
-
-  lines = List.filled_by(jobs.size, i => {
-    kind = if jobs[i].needs_focus { "focus" } else { "" }
-    "{i} | {jobs[i].length * 15}m | due 2027-01-{11 + jobs[i].due} | {kind}"
-  })
-
-  var result = CommandResult {}
-  with_tool(() => {
-    write_file("calendar", calendar_text)
-    result = focus(lines)
-  })
-
-  if result.exit_code != 0 {
+// Runs the command on the sketch's files, judges all that it prints, and returns its exit code.
+fn check_sketch(given: Sketch) -> Int {
+  write_file("tasks", given.task_file())
+  write_file("calendar", given.calendar())
+  result = run_command("tasks calendar {given.options()}")
+  expect result.stderr == ""
+  printed = printout.before_later_tasks(given, result.stdout)
+  if result.exit_code == 0 {
+    printout.check_plan(given, printed)
+  } else {
     expect result.stdout.starts_with(
       if result.exit_code == 1 { "Impossible" } else { "No plan found" }
     )
-    return
   }
 
-  var worked = List.filled(jobs.size, 0), day = 0
-  for line in result.stdout.lines() {
-    if line.cut_text(" 2027-01-") is (weekday, some(date)) and weekday.size == 3 {
-      day = (date.to_int() else panic("not a day")) - 11
-    } else if line.starts_with("  ") and line.words().get(1)?.to_int() is some(i) {
-      (start, end) = (minute_of(line[2..]), minute_of(line[8..]))
-      for minute in start..end { expect not replace(edit is_taken[day * 1440 + minute], true) }
-      work = end - start - (if worked[i] > 0 { 10 } else { 0 })
-      expect work >= min(jobs[i].length * 15, if jobs[i].needs_focus { 90 } else { 30 })
-      expect day <= jobs[i].due
-      worked[i] += work
-    }
+  result.exit_code
+}
+
+test "the printed blocks keep the rules" (meetings: List<SampleMeeting>, jobs: List<SampleTask>)
+    with scenarios {
+  given = Sketch {
+    jobs: List.filled_by(jobs.size, i => Job {
+      name: "{i}",
+      estimate: jobs[i].length * 15,
+      due: (jobs[i].due + 1) * 1440,
+      needs_focus: jobs[i].needs_focus,
+    }),
+    events: List.filled_by(meetings.size, i => {
+      (day, start) = (meetings[i].day, 8 * 60 + meetings[i].start * 30)
+      Event {
+        name: "m{i}",
+        slot: Slot { days: :dated(day, day), start, end: start + meetings[i].length * 5 },
+      }
+    }),
   }
 
-  expect worked == jobs.map(job => job.length * 15)
+  with_tool(() => { _ = check_sketch(given) })
+}
+
+test "what's printed is true, whichever fields and options are used" (seed: u32) with scenarios {
+  with_tool(() => { _ = check_sketch(sketch.draw(seed)) })
+}
+
+test "the sketches reach every answer" with scenarios {
+  set_time_limit(120s)
+  with_tool(() => {
+    codes = List.filled_by(400, seed => check_sketch(sketch.draw(seed)))
+    expect codes.count(code => code == 0) > 100
+    expect codes.count(code => code == 1) > 100 and codes.count(code => code == 3) > 10
+  })
 }
 
 const every_task_field = """
