@@ -1,7 +1,7 @@
 // These tests run the real main on a simulated machine.
 import tasks
 import server/scenarios { CommandResult, run_command, start_command, write_file }
-import ./printout
+import ./printout { Paragraph }
 import ./sketch { Event, Job, Sketch, Slot }
 
 // Monday has gaps of 1h and 2h, and Tuesday has one of 4h.
@@ -185,8 +185,12 @@ type Units = Int where 1 <= it <= 16
 data SampleMeeting { day: Weekday, start: Units, length: Units }
 data SampleTask { length: Units, due: Weekday, needs_focus: Bool }
 
-// Runs the command on the sketch's files, judges all that it prints, and returns its exit code.
-fn check_sketch(given: Sketch) -> Int {
+type Answer = plan | overload | short_gaps | no_plan
+type Advice = unneeded | skip | nothing_optional | still_overloaded | still_no_plan
+data Judged { answer: Answer, advice: Advice, stretches: List<Paragraph> = [] }
+
+// Runs the command on the sketch's files, and judges all that it prints.
+fn check_sketch(given: Sketch) -> Judged {
   write_file("tasks", given.task_file())
   write_file("calendar", given.calendar())
   result = run_command("tasks calendar {given.options()}")
@@ -194,13 +198,54 @@ fn check_sketch(given: Sketch) -> Int {
   printed = printout.before_later_tasks(given, result.stdout)
   if result.exit_code == 0 {
     printout.check_plan(given, printed)
-  } else {
-    expect result.stdout.starts_with(
-      if result.exit_code == 1 { "Impossible" } else { "No plan found" }
-    )
+    return Judged { answer: :plan, advice: :unneeded }
   }
 
-  result.exit_code
+  answer: Answer = match (Int(result.exit_code), printed[0][0][0][..]) {
+    (1, "Impossible: the deadlines can't all hold.") => :overload
+    (3, "No plan found: there's enough free time, but in gaps that are too short.") => :short_gaps
+    (3, "No plan found, though no stretch has more work than free time.") => :no_plan
+    else => panic("exit code {result.exit_code} came with {result.stdout}")
+  }
+
+  reasons = printed[1..printed.size - 1]
+  if answer is not :overload { printout.check_nothing_is_overloaded(given) }
+  if answer is :no_plan {
+    printout.check_hardest(given, reasons)
+  } else {
+    printout.check_stretches(given, reasons, answer is :overload)
+  }
+
+  Judged { answer, advice: check_advice(given, printed[printed.size - 1]), stretches: reasons }
+}
+
+// Takes the advice as README.md says to, and sees whether the next run bears it out.
+fn check_advice(given: Sketch, printed: Paragraph) -> Advice {
+  optional = given.visits().filter(visit => visit.is_optional)
+  if optional.is_empty() {
+    expect printed == [["There are no optional meetings to skip."]]
+    return :nothing_optional
+  }
+
+  (heading, rows) = (printed[0][0], printed[1..])
+  barest = check_sketch(given.skipping(optional))
+  match barest.answer {
+    :plan => {
+      which = if rows.size == 1 { "this optional meeting" } else { "these optional meetings" }
+      expect heading == "Skipping {which} would free enough time:"
+      expect check_sketch(given.skipping(printout.read_skipped(given, rows))).answer is :plan
+      :skip
+    }
+    :overload => {
+      expect heading == "Skipping every optional meeting wouldn't be enough:"
+      expect rows == barest.stretches.map(stretch => stretch[0])
+      :still_overloaded
+    }
+    :short_gaps | :no_plan => {
+      expect printed == [["No plan was found with every optional meeting skipped, either."]]
+      :still_no_plan
+    }
+  }
 }
 
 test "the printed blocks keep the rules" (meetings: List<SampleMeeting>, jobs: List<SampleTask>)
@@ -225,15 +270,18 @@ test "the printed blocks keep the rules" (meetings: List<SampleMeeting>, jobs: L
 }
 
 test "what's printed is true, whichever fields and options are used" (seed: u32) with scenarios {
+  set_time_limit(480s)  // About one sketch in a thousand uses all of the search's effort.
   with_tool(() => { _ = check_sketch(sketch.draw(seed)) })
 }
 
-test "the sketches reach every answer" with scenarios {
+test "the sketches reach every answer and every kind of advice" with scenarios {
   set_time_limit(120s)
   with_tool(() => {
-    codes = List.filled_by(400, seed => check_sketch(sketch.draw(seed)))
-    expect codes.count(code => code == 0) > 100
-    expect codes.count(code => code == 1) > 100 and codes.count(code => code == 3) > 10
+    all = List.filled_by(500, seed => check_sketch(sketch.draw(seed)))
+    expect all.count(judged => judged.answer is :plan) > 200
+    expect all.count(judged => judged.answer is :overload) > 100
+    for answer in Answer.all { expect all.count(judged => judged.answer == answer) > 5 }
+    for advice in Advice.all { expect all.count(judged => judged.advice == advice) > 5 }
   })
 }
 

@@ -1,9 +1,11 @@
 // Reads what the command printed for a sketch, and judges it by the sketch's own numbers. So it
 // covers the code on both sides of the proofs: reading the files, laying them out, and printing.
-import ./sketch { Job, Minutes, Sketch, day_minutes }
+import ./sketch { Job, Minutes, Sketch, Visit, day_minutes }
 
-// The cells of each line of each paragraph.
-pub fn paragraphs(text: Str) -> List<List<List<Text>>> {
+// The cells of each of its lines.
+pub type Paragraph = List<List<Text>>
+
+fn paragraphs(text: Str) -> List<Paragraph> {
   text.split_text("\n\n").map(paragraph => paragraph.lines().map(cells))
 }
 
@@ -42,7 +44,7 @@ fn read_times(day: Int, text: Str) -> (Int, Int) {
 // A line of the agenda.
 data Line { start: Int, end: Int, title: Text, detail: Text }
 
-pub fn check_plan(given: Sketch, printed: [List<List<Text>>]) {
+pub fn check_plan(given: Sketch, printed: [Paragraph]) {
   jobs = given.planned_jobs()
   if jobs.is_empty() {
     expect printed == [[["There's nothing to plan."]]]
@@ -69,7 +71,7 @@ pub fn check_plan(given: Sketch, printed: [List<List<Text>>]) {
   expect summary[1..].map(row => done_at(minutes, blocks, given.job(row[0]))).is_sorted()
 }
 
-fn read_agenda(days: [List<List<Text>>]) -> List<Line> {
+fn read_agenda(days: [Paragraph]) -> List<Line> {
   days.flat_map(rows => rows[1..].map(row => {
     (start, end) = read_times(read_day(rows[0][0]), row[0])
     Line { start, end, title: row[1], detail: row[2..].join("") }
@@ -120,7 +122,7 @@ fn detail_text(job: Job, warm_up: Int, work: Int, left: Int) -> Text {
 }
 
 // Checks the list of tasks that are due too far ahead, and returns the paragraphs before it.
-pub fn before_later_tasks(given: Sketch, stdout: Str) -> List<List<List<Text>>> {
+pub fn before_later_tasks(given: Sketch, stdout: Str) -> List<Paragraph> {
   (answer, list) =
     stdout.cut_text("\nThese aren't planned, since they're due too far ahead (see --days):\n")
   later = given.jobs.filter(job => not given.is_planned(job))
@@ -128,4 +130,157 @@ pub fn before_later_tasks(given: Sketch, stdout: Str) -> List<List<List<Text>>> 
     later.map(job => [job.name, length_text(job.estimate), "due {end_text(job.due)}"])
   expect (list else "").lines().map(cells).sorted() == rows.sorted()
   paragraphs(answer)
+}
+
+fn read_length(text: Str) -> Int {
+  (hours, minutes) = text.trim_suffix("m").cut('h')
+  total = if minutes is some(rest) { number(hours) * 60 + number("0{rest}") } else { number(hours) }
+  expect text == length_text(total)
+  total
+}
+
+// A day by itself stands for `usual_clock` on that day.
+fn read_moment(text: Str, usual_clock: Int) -> Int {
+  read_day(text[..14]) * day_minutes
+    + if text.size > 14 { read_clock(text[15..]) } else { usual_clock }
+}
+
+fn read_stretch(text: Str) -> (Int, Int) {
+  if text.cut_text(" to ") is (from, some(to)) {
+    return (read_moment(from, 0), read_moment(to, day_minutes))
+  }
+
+  read_times(read_day(text[..14]), if text.size > 14 { text[15..] } else { "00:00-24:00" })
+}
+
+// Returns the text before `mark`, and the text after it.
+fn around(text: Str, mark: Str) -> (Str, Str) {
+  (head, some(tail)) = text.cut_text(mark) else panic("\"{text}\" lacks \"{mark}\"")
+  (head, tail)
+}
+
+data Headline { start: Int, end: Int, required: Int, free: Int, shortest_gap: Int = 1 }
+
+fn read_headline(text: Str) -> Headline {
+  if text.strip_prefix("As of ") is some(rest) {
+    (time, work) = around(rest.trim_suffix(" of work."), ", no time is left for ")
+    start = read_moment(time, 0)
+    return Headline { start, end: start, required: read_length(work), free: 0 }
+  }
+
+  (days, numbers) = around(text, " needs ")
+  (required, supply) = around(numbers, ", and has ")
+  (free, remarks) = around(supply, " free")
+  (gaps, short) = around(remarks, ": ")
+  (start, end) = read_stretch(days)
+  expect short == "{length_text(read_length(required) - read_length(free))} short."
+  Headline {
+    start,
+    end,
+    required: read_length(required),
+    free: read_length(free),
+    shortest_gap: if gaps.is_empty() {
+      1
+    } else {
+      read_length(gaps.trim_prefix(" in gaps of ").trim_suffix(" or more"))
+    },
+  }
+}
+
+// Each paragraph is a headline and its tasks. `is_overload` is false if it's the gaps that are
+// short.
+pub fn check_stretches(given: Sketch, printed: [Paragraph], is_overload: Bool) {
+  minutes = given.minutes()
+  var listed = Set<Text>(), last_end = given.start
+  expect not printed.is_empty()
+  for rows in printed {
+    stretch = read_headline(rows[0][0])
+    expect last_end <= stretch.start <= stretch.end
+    last_end = stretch.end
+
+    gaps = minutes.gaps(stretch.start, stretch.end)
+    expect stretch.free == gaps.filter(length => length >= stretch.shortest_gap).sum()
+    expect stretch.required > stretch.free
+    expect (stretch.required > gaps.sum()) == is_overload
+      and (stretch.shortest_gap == 1) == is_overload
+    expect stretch.required == rows[1..].sum(row => check_demand(given, minutes, stretch, row))
+    for row in rows[1..] { expect listed.add(row[0]) }
+  }
+}
+
+// Checks a task's row under a headline, and returns the minutes that it gives.
+fn check_demand(given: Sketch, minutes: Minutes, stretch: Headline, row: [Text]) -> Int {
+  job = given.job(row[0])
+  expect given.is_planned(job) and job.least_work() >= stretch.shortest_gap
+  (start, end) = (given.earliest_start(minutes, job), given.latest_end(minutes, job))
+  expect stretch.start <= start and end <= stretch.end
+
+  (work, extra) = row[1].trim_suffix(" warm-up").cut_text(" + ")
+  expect work == length_text(job.estimate)
+  warm_ups = read_length(extra else "0m")
+  if warm_ups > 0 {
+    // With any fewer resumes, even the longest gaps are too short.
+    (cost, gaps) = (given.warm_up_of(job), minutes.gaps(start, end))
+    expect warm_ups % cost == 0 and warm_ups / cost < minutes.gaps(stretch.start, stretch.end).size
+    for resumes in 0..warm_ups / cost {
+      expect gaps.first_items(resumes + 1).sum() < job.estimate + resumes * cost
+    }
+  }
+
+  expect row[2].split_text(", ").map(note => Text(note)).sorted() == notes(given, job).sorted()
+  job.estimate + warm_ups
+}
+
+fn notes(given: Sketch, job: Job) -> List<Text> {
+  var all: List<Text> = ["due {end_text(job.due)}"]
+  if job.due <= given.start { all.push("overdue") }
+  if job.review > 0 { all.push("needs {length_text(job.review)} for review") }
+  all
+    + job.after.map(name => "after {name}")
+    + given.waiting_for(job).map(later => "before {later.name}")
+}
+
+// "No plan found" says that no stretch has more work than free time.
+pub fn check_nothing_is_overloaded(given: Sketch) {
+  minutes = given.minutes()
+  needs = given.planned_jobs()
+    .map(job => (given.earliest_start(minutes, job), given.latest_end(minutes, job), job.estimate))
+  for (from, _, _) in needs {
+    for (_, to, _) in needs {
+      work = needs.sum(((start, end, estimate)) => if from <= start and end <= to {
+        estimate
+      } else {
+        0
+      })
+
+      expect work <= minutes.gaps(from, to).sum()
+    }
+  }
+}
+
+pub fn check_hardest(given: Sketch, printed: [Paragraph]) {
+  job = given.job(printed[0][1][0])
+  expect given.is_planned(job)
+  expect printed == [
+    [
+      ["This was the hardest to fit. A smaller min or a later deadline may help:"],
+      [
+        job.name,
+        length_text(job.estimate),
+        "min {length_text(job.least_work())}",
+        "due {end_text(job.due)}",
+      ],
+    ],
+  ]
+}
+
+// Each row has to be a different optional meeting.
+pub fn read_skipped(given: Sketch, rows: [List<Text>]) -> List<Visit> {
+  visits = rows.map(row => {
+    (start, end) = read_times(read_day(row[0]), row[1])
+    Visit { name: row[2], start, end, is_optional: true }
+  })
+
+  expect Set.of(visits).size == visits.size and Set.of(given.visits()).has_all(Set.of(visits))
+  visits
 }

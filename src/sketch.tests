@@ -256,3 +256,56 @@ pub fn after(marked: [Bool], time: Int, count: Int) -> Int {
 
   now
 }
+
+// The last time that leaves `count` of the marked minutes before `time`, or else 0.
+fn before(marked: [Bool], time: Int, count: Int) -> Int {
+  var now = time, left = count
+  while left > 0 and now > 0 {
+    now -= 1
+    if marked[now] { left -= 1 }
+  }
+
+  now
+}
+
+// When the job could start, if the jobs that it waits for had all of the free time.
+pub fn Sketch.earliest_start(self, minutes: Minutes, job: Job) -> Int {
+  var start = max(@start, job.from else 0)
+  for name in job.after {
+    earlier = @job(name)
+    sent = after(minutes.free, @earliest_start(minutes, earlier), earlier.estimate)
+    start = max(start, after(minutes.working, sent, earlier.review))
+  }
+
+  start
+}
+
+// When its work has to end, if the jobs that wait for it had all of the free time.
+pub fn Sketch.latest_end(self, minutes: Minutes, job: Job) -> Int {
+  var done = job.due
+  for later in @waiting_for(job) {
+    done = min(done, before(minutes.free, @latest_end(minutes, later), later.estimate))
+  }
+
+  before(minutes.working, done, job.review)
+}
+
+pub fn Sketch.waiting_for(self, job: Job) -> List<Job> {
+  @planned_jobs().filter(later => later.after.has(job.name))
+}
+
+// The lengths of the runs of free minutes between two times, longest first.
+pub fn Minutes.gaps(self, from: Int, to: Int) -> List<Int> {
+  runs = @free[from..max(from, to)].split_where(is_free => not is_free)
+  runs.map(run => run.size).filter(length => length > 0).sorted().reversed()
+}
+
+// The same sketch, after taking the advice to skip these.
+pub fn Sketch.skipping(self, visits: [Visit]) -> Sketch {
+  events = @events.map(event => {
+    skipped = visits.filter(visit => visit.name == event.name)
+    Event { ..event, except: event.except + skipped.map(visit => visit.start / day_minutes) }
+  })
+
+  Sketch { ..self, events }
+}
