@@ -78,3 +78,22 @@ fn add_reviews(edit rng: random.Rng, edit tasks: List<Task>, ends: [Int], empty:
     }
   }
 }
+
+// Chores and focus work that add up to `percent` of the free time, due at an even pace. Unlike a
+// planted week's, their lengths owe nothing to the gaps, and there may be no plan.
+pub fn mixed_week(seed: Int, days: Int, percent: Int) -> Week {
+  var rng = random.new(seed)
+  empty = office_days(edit rng, days)
+  target = empty.gaps().sum(gap => gap.length()) * percent / 100
+  var tasks = List<Task>(), total = 0
+  while total < target {
+    due = min(total * days / target + rng.below(4), days - 1) * 1440 + 1020
+    needs_focus = rng.below(4) == 0
+    estimate = if needs_focus { 30 * rng.between(3, 10) } else { 15 * rng.between(2, 10) }
+    minimum = if needs_focus { 90 } else { 30 }
+    tasks.push(Task { name: "task {tasks.size}", estimate, minimum, warm_up: 10, needs_focus, due })
+    total += estimate
+  }
+
+  Week { ..empty, tasks }
+}

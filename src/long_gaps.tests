@@ -1,0 +1,119 @@
+// Tests that the long gaps are saved for focus work. A chore is any other task.
+import random
+import ./model
+import ./planner
+import ./samples
+import ./spans { Span }
+import ./week { Block, Meeting, Task, Week }
+
+fn plan_for(given: Week) -> List<Block>? {
+  var effort = 100_000
+  if planner.plan(given, edit effort) is :planned(blocks) { blocks } else { none }
+}
+
+// A week's work with two months to do it in, so that every chore can wait. The chores are due
+// first, and some tasks have a start, a review or another task to wait for.
+fn roomy_week(seed: Int) -> Week {
+  var rng = random.new(seed)
+  tasks = samples.mixed_week(seed, 5, 80).tasks
+  Week {
+    ..samples.office_days(edit rng, 60),
+    tasks: List.filled_by(tasks.size, i => Task {
+      ..tasks[i],
+      due: 1440 * if tasks[i].needs_focus { rng.between(50, 60) } else { rng.between(40, 49) },
+      not_before: if rng.below(4) == 0 {
+        1440 * rng.below(4) + 30 * rng.between(18, 32)
+      } else {
+        0
+      },
+      review: if rng.below(4) == 0 { 30 * rng.between(1, 8) } else { 0 },
+      after: if i > 0 and rng.below(5) == 0 { [rng.below(i)] } else { [] },
+    }),
+  }
+}
+
+// When the plan lets the task start.
+fn ready_at(given: Week, blocks: [Block], task: Task) -> Int {
+  var ready = task.not_before
+  for earlier in task.after {
+    last = blocks.last_where(block => block.task == earlier) else panic("each task has a block")
+    done = given.clocks().working.forward(last.end(), given.tasks[earlier].review)
+    ready = max(ready, done else panic("each review has time"))
+  }
+
+  ready
+}
+
+// The shortest block that the task could have next, if it's unfinished at `time`.
+fn shortest_next(given: Week, blocks: [Block], i: Int, time: Int) -> Int? {
+  task = given.tasks[i]
+  worked = blocks.sum(block => if block.task == i and block.start < time { block.work } else { 0 })
+  left = task.estimate - worked
+  if left == 0 { return none }
+  (if worked > 0 { task.warm_up } else { 0 })
+    + (if left < 2 * task.minimum { left } else { task.minimum })
+}
+
+// The same week with the focus blocks as meetings, and only the chores to plan.
+fn chores_around(given: Week, focus_time: [Span]) -> Week {
+  held = focus_time.map(span => Meeting { name: "focus", span })
+  Week {
+    ..given,
+    meetings: given.meetings + held,
+    tasks: given.tasks.filter(task => not task.needs_focus),
+  }
+}
+
+fn focus_time(given: Week, blocks: [Block]) -> List<Span> {
+  blocks
+    .filter(block => given.tasks[block.task].needs_focus)
+    .map(block => Span { start: block.start, end: block.end() })
+}
+
+test "a chore that can wait never takes time that waiting focus work could use" (seed: u32) {
+  given = roomy_week(seed)
+  blocks = plan_for(given) else panic("a roomy week has a plan")
+  held = focus_time(given, blocks).map(span => Meeting { name: "focus", span })
+  open = Week { ..given, meetings: given.meetings + held }.gaps()
+  for i, task in given.tasks {
+    if not task.needs_focus { continue }
+    ready = ready_at(given, blocks, task)
+    for chore in blocks.filter(block => not given.tasks[block.task].needs_focus) {
+      start = max(chore.start, ready)
+      gap = open.first_where(span => span.end > chore.start) else panic("a chore is in a gap")
+      if start < chore.end() and shortest_next(given, blocks, i, start) is some(length) {
+        expect gap.end - start < length
+      }
+    }
+  }
+}
+
+// Whether focus work gets the very time that it would get with no chores. It's none if the chores
+// don't fit around that time, or if the week lacks one of the two kinds. No task may wait for
+// another.
+fn keeps_its_time(given: Week, has_plan: fn(Week) -> Bool) -> Bool? {
+  alone = Week { ..given, tasks: given.tasks.filter(task => task.needs_focus) }
+  if not (0 < alone.tasks.size < given.tasks.size) { return none }
+  wanted = focus_time(alone, try plan_for(alone))
+  if not has_plan(chores_around(given, wanted)) { return none }
+  focus_time(given, plan_for(given) else []) == wanted
+}
+
+// The search is bounded, so the preference can give way where a cleverer packing would keep it.
+test "focus work nearly always keeps its time, if the chores can meet their deadlines around it" {
+  set_time_limit(120s)
+  percent = each(30, 50, 70)
+  kept = List
+    .filled_by(300, seed => samples.mixed_week(seed, 5, percent))
+    .filter_map(given => keeps_its_time(given, rest => plan_for(rest) is not none))
+  expect kept.size > 150 and kept.count(is_kept => is_kept) * 100 >= kept.size * 98
+}
+
+test "focus work keeps its time in tiny weeks, if trying everything fits the chores around it" {
+  set_time_limit(120s)
+  kept = List
+    .filled_by(3000, seed => model.tiny_week(seed))
+    .filter(given => given.tasks.all(task => task.after.is_empty()))
+    .filter_map(given => keeps_its_time(given, model.has_plan))
+  expect kept.size > 150 and not kept.has(false)
+}
