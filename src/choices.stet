@@ -10,6 +10,10 @@ data Candidate { task: Size, start: Int, latest_end: Int, warm_up: Int, minimum:
 // that a long task file doesn't make each step slow.
 const shortlist_size = 6
 
+// Only a task's last few blocks are looked ahead to, so that a large task doesn't make each step
+// slow.
+const max_blocks_ahead = 3
+
 // `room` is the part of a gap that's still ahead, and the task with the lowest of `ranks` is
 // preferred. With a `length_step`, every multiple of it is tried, and not just the likely lengths.
 pub fn next_blocks(draft: Draft, room: Span, ranks: [Int], length_step: Int?) -> List<Block> {
@@ -19,6 +23,7 @@ pub fn next_blocks(draft: Draft, room: Span, ranks: [Int], length_step: Int?) ->
   // If the best task isn't ready yet, another may fill the wait, but not run on into its time.
   var blocks = candidates.filter_map(other => other.longest_until(best.start))
   for candidate in candidates { add_new(edit blocks, candidate.longest_until(room.end)) }
+  for edit block in blocks { block.work = work_that_strands_nothing(draft, block) }
 
   // A shorter block can be what leaves time for another task.
   for candidate in candidates {
@@ -36,6 +41,16 @@ pub fn next_blocks(draft: Draft, room: Span, ranks: [Int], length_step: Int?) ->
   }
 
   blocks
+}
+
+// If the later gaps can't hold the rest of the task, leaving more of it can help, since that allows
+// one more block. Otherwise the search would only find out at the deadline, too late to back up.
+fn work_that_strands_nothing(draft: Draft, block: Block) -> Int {
+  (left, minimum) = (draft.left[block.task], draft.tasks[block.task].minimum)
+  rest = left - block.work
+  shorter = left - (rest / minimum + 1) * minimum
+  if shorter < minimum or rest / minimum > max_blocks_ahead { return block.work }
+  if draft.can_hold(block.task, rest, block.end()) { block.work } else { shorter }
 }
 
 fn add_new(edit blocks: List<Block>, block: Block?) {

@@ -92,6 +92,25 @@ pub fn Draft.late_task(self, now: Int) -> Int? {
   none
 }
 
+// Whether the task could work `minutes` more after `time`, if it had the gaps to itself. Each block
+// needs its minimum, so that can take fewer and longer gaps than the minutes alone suggest.
+pub fn Draft.can_hold(self, task: Int, minutes: Int, time: Int) -> Bool {
+  Task { minimum, warm_up, .. } = @tasks[task]
+  var longest = Heap<Int>(), held = 0
+  for gap in @clocks.free.spans[@clocks.free.position(time)..] {
+    if held >= minutes or gap.start >= @windows[task].end { break }
+    work = min(gap.end, @windows[task].end) - max(gap.start, time) - warm_up
+    if work < minimum { continue }
+    longest.push(work, (a, b) => a < b)
+    held += work
+    if longest.size > minutes / minimum {
+      held -= longest.pop((a, b) => a < b) else panic("one was just pushed")
+    }
+  }
+
+  held >= minutes
+}
+
 // Two drafts with the same fingerprint have the same work ahead of them, barring a collision.
 pub fn Draft.fingerprint(self, now: Int) -> u64 {
   var hash = splitmix.mix(u64.wrap(now))

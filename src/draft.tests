@@ -25,3 +25,27 @@ test "a task is late once the gaps that it can use are too few" {
   expect draft.late_task(16) == 1
   expect draft_of([Task { ..code, minimum: 40, review: 0 }]).late_task(21) == 0
 }
+
+// Tries every amount of work in each of these gaps.
+fn fits(task: Task, minutes: Int, gaps: [Int]) -> Bool {
+  gap = gaps.first() else return minutes == 0
+  for work in task.minimum..=min(minutes, gap - task.warm_up) {
+    if fits(task, minutes - work, gaps[1..]) { return true }
+  }
+
+  fits(task, minutes, gaps[1..])
+}
+
+type Length = Int where 1 <= it <= 9
+
+test "the gaps can hold the rest of a task exactly when some split of it fits" (
+  lengths: [Length; 4],
+  minimum: Length,
+) {
+  (minutes, time, due) = (each(0..25), each(0, 2), each(33, 40))
+  task = Task { name: "task", estimate: 30, minimum, warm_up: 1, due }
+  hours = List.filled_by(4, i => Span { start: 10 * i, end: 10 * i + lengths[i] })
+  draft = Draft(Week { start: 0, hours, meetings: [], tasks: [task] })
+  gaps = hours.map(span => min(span.end, due) - max(span.start, time))
+  expect draft.can_hold(0, minutes, time) == fits(task, minutes, gaps)
+}

@@ -54,6 +54,19 @@ test "it backs up when the obvious packing fails" {
   expect plan([(0, 70), (100, 190)], whole).map(block => block.0) == [0, 1, 3, 2]
 }
 
+test "a block is cut short if the later gaps couldn't hold the rest of its task" {
+  gaps = [(0, 150), (200, 305), (400, 550)]
+  expect plan(gaps, [design(300, 550)]) == [(0, 0, 0, 120), (0, 200, 10, 90), (0, 400, 10, 90)]
+}
+
+// These were once missed, as the search tried the chores in every order and never cut a block
+// short.
+test "it finds a plan for weeks with room to spare, whose focus work has to be split just so" {
+  given = each(samples.mixed_week(237, 5, 70), samples.mixed_week(1524, 10, 60))
+  var effort = 100_000
+  expect find_plan(given, edit effort) is :found(blocks) and validity.is_valid(given, blocks)
+}
+
 test "it finds a plan for weeks and months that are 95% full" {
   set_time_limit(120s)
   days = each(5, 20)
