@@ -77,11 +77,14 @@ pub spec fn is_required(week: Week, demand: Demand) -> Bool {
 pub spec fn must_resume(week: Week, task: Task, window: Span, resumes: Int) -> Bool {
   (every own: List<Block> {
     if validity.fit_in(week, own, window) and validity.is_worked(task, own) { own.size > resumes }
-  })
-    and (resumes == 0 or any gaps: List<Span> {
-      week.has_gaps_in(window, gaps)
-        and 0 < resumes < gaps.count(gap => gap.end - gap.start >= task.warm_up + task.minimum)
-    })
+  }) and (resumes == 0 or has_gaps_to_resume_in(week, task, window, resumes))
+}
+
+pub spec fn has_gaps_to_resume_in(week: Week, task: Task, window: Span, resumes: Int) -> Bool {
+  any gaps: List<Span> {
+    week.has_gaps_in(window, gaps)
+      and 0 < resumes < gaps.count(gap => gap.end - gap.start >= task.warm_up + task.minimum)
+  }
 }
 
 fn demands(week: Week, free: Timeline, task_windows: [Span]) -> List<Demand> {
@@ -111,7 +114,6 @@ fn fewest_resumes(task: Task, gaps: [Span]) -> Int {
   var left = task.estimate, resumes = 0
   for i, length in lengths {
     invariant left == task.estimate - lengths[..i].sum() + max(i - 1, 0) * task.warm_up
-    invariant resumes == 0 or is_too_few(task, gaps, resumes)
 
     work = if i == 0 { length } else { length - task.warm_up }
     if left <= 0 or work < task.minimum { break }
@@ -211,7 +213,6 @@ fn measure(week: Week, free: Timeline, all: [Demand], span: Span, shortest_gap: 
   claim if shortest_gap == 1 { is_overloaded(week, result) }
 
   gaps = free.within(span)
-  prove week.has_gaps_in(span, gaps)
   proof week.gaps_in_add_up(span, gaps)
   stretch = Stretch {
     span,

@@ -25,6 +25,7 @@ pub fn plan(week: Week, edit effort: Int) -> Verdict {
   clocks = week.clocks()
   overloaded = overload.overloaded(week, clocks)
   if not overloaded.is_empty() {
+    // One stretch is enough to rule out every plan.
     proof overload.rules_out_a_plan(week, overloaded[0])
     return :impossible(overloaded)
   }

@@ -1,6 +1,4 @@
 // Finds optional meetings to skip, for a week that has no plan.
-part proofs/relief
-
 import ./overload { Stretch }
 import ./planner
 import ./validity
@@ -33,13 +31,9 @@ pub fn find(week: Week) -> Relief {
   var effort = planner.full_effort
   rest = week.skipping(optional)
   prove every i, meeting in week.meetings { optional.has(i) == meeting.is_optional }
-  prove has_just_required_meetings(week, rest)
   all = match planner.plan(rest, edit effort) {
     :planned(blocks) => Skip { meetings: optional, blocks }
-    :impossible(stretches) => {
-      proof no_skip_is_enough(week, rest)
-      return :still_overloaded(stretches)
-    }
+    :impossible(stretches) => return :still_overloaded(stretches)
     :fragmented(_) | :not_found(_) => return :still_no_plan
   }
 

@@ -70,10 +70,6 @@ pub fn without(open: [Span], busy: [Span]) -> List<Span> {
       every i in 0..next { taken[i].end <= kept[at].start }
     }
 
-    invariant every minute: Int {
-      covers(gaps, minute) == (covers(kept[..at], minute) and not covers(taken, minute))
-    }
-
     var from = span.start
     while from < span.end {
       invariant every gap in gaps { gap.end <= from and (gap.end < from or from == span.end) }
@@ -103,8 +99,6 @@ pub fn are_separate(spans: [Span]) -> Bool {
   claim result == are_apart(spans)
 
   for at, span in spans {
-    invariant are_apart(spans[..at])
-
     if span.start == span.end or (at > 0 and span.start <= spans[at - 1].end) { return false }
   }
 

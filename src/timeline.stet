@@ -24,18 +24,13 @@ pub fn Timeline.new(take spans: List<Span>) -> Timeline {
   claim result.spans == old spans
 
   var totals: List<Int> = [0]
-  for i, span in spans {
-    invariant are_totals(spans[..i], totals)
-
-    totals.push(totals[i] + span.length())
-  }
+  for i, span in spans { totals.push(totals[i] + span.length()) }
 
   Timeline { spans, totals }
 }
 
 // Keeps only the spans that last at least `shortest` minutes.
 pub fn Timeline.at_least(self, shortest: Int) -> Timeline {
-  proof some_stay_apart(@spans, span => span.length() >= shortest)
   Timeline(@spans.filter(span => span.length() >= shortest))
 }
 

@@ -160,17 +160,10 @@ fn is_done_by(week: Week, blocks: [Block], task: Size, time: Int) -> Bool {
       and is_done(week, week.tasks[task], blocks_of(blocks, task), time))
 
   last = blocks.last_where(block => block.task == task) else return false
-  prove blocks_of(blocks, task).has(last)
-  prove every block in blocks_of(blocks, task) { end_of(block) <= end_of(last) }
   if last.end() > time { return false }
   waited = week.hours.sum(hours => max(min(hours.end, time) - max(hours.start, last.end()), 0))
   proof spans.parts_add_up(week.hours, end_of(last), time)
   prove waited == spans.minutes_covered(week.hours, end_of(last), time)
-  prove every block in blocks_of(blocks, task) {
-    spans.minutes_covered(week.hours, end_of(block), time) >= waited
-  } by {
-    spans.minutes_add_up(week.hours, end_of(block), end_of(last), time)
-  }
 
   waited >= week.tasks[task].review
 }

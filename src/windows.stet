@@ -94,8 +94,6 @@ fn earliest_starts(week: Week, clocks: Clocks) -> List<Int> {
 
     var start = max(week.start, task.not_before)
     for earlier in task.after {
-      invariant starts_no_sooner(week, i, start)
-
       done = earliest_done(week.tasks[earlier], starts[earlier], clocks)
       proof starts_after(week, clocks, i, earlier, starts[earlier], done)
       start = max(start, done)
@@ -112,7 +110,6 @@ fn earliest_done(task: Task, start: Int, clocks: Clocks) -> Int {
   claim is_done_no_sooner(task, start, clocks, result)
 
   worked = clocks.free.forward(start, task.estimate) else return task.due
-  proof more_time_is_enough(clocks.working, worked, task.review)
   clocks.working.forward(worked, task.review) else task.due
 }
 
@@ -124,18 +121,11 @@ fn latest_ends(week: Week, clocks: Clocks) -> List<Int> {
   // Each is when the task's review has to be over, until the loop reaches that task.
   var ends = week.tasks.map(task => task.due)
   for i, task in reverse week.tasks {
-    invariant ends.size == week.tasks.size
-    invariant every j in 0..i { is_reviewed_no_later(week, j, ends[j]) }
-    invariant every j in i..ends.size { ends_no_later(week, j, ends[j]) }
-
     ends[i] = clocks.working.backward(ends[i], task.review) else week.start
-    prove ends_no_later(week, i, ends[i])
     latest_start = clocks.free.backward(ends[i], task.estimate) else week.start
     for earlier in task.after {
-      invariant ends.size == week.tasks.size
       invariant every j in 0..i { is_reviewed_no_later(week, j, ends[j]) }
       invariant every j in i..ends.size { ends_no_later(week, j, ends[j]) }
-      invariant begins_no_later(clocks, task, ends[i], latest_start)
 
       proof reviewed_before(week, clocks, earlier, i, ends[i], latest_start)
       ends[earlier] = min(ends[earlier], latest_start)

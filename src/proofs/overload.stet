@@ -31,19 +31,14 @@ proof fn longest_are_too_few(task: Task, gaps: [Span], lengths: [Int], count: In
   prove lengths[count..].sum(length => worth(length, level, level)) == 0
   prove lengths[..count].sum(length => worth(length, level, level))
     == lengths[..count].sum(length => length - level)
-  prove lengths[..count].sum(length => length - level) == lengths[..count].sum() - count * level
-  permutation_sum(
-    lengths,
-    gaps.map(gap => gap.end - gap.start),
-    length => worth(length, level, level),
-  )
   prove is_too_few_at(task, gaps, count, level)
   prove lengths[..count + 1].count(length => length >= task.warm_up + task.minimum) == count + 1
   prove lengths.count(length => length >= task.warm_up + task.minimum) > count
 }
 
-proof fn resumes_are_needed(week: Week, task: Task, window: Span, gaps: List<Span>, resumes: Int) {
+proof fn resumes_are_needed(week: Week, task: Task, window: Span, gaps: [Span], resumes: Int) {
   require week.has_gaps_in(window, gaps), resumes == 0 or is_too_few(task, gaps, resumes)
+  require resumes == 0 or has_gaps_to_resume_in(week, task, window, resumes)
   claim must_resume(week, task, window, resumes)
 
   prove every own: List<Block> {
@@ -57,6 +52,8 @@ proof fn resumes_are_needed(week: Week, task: Task, window: Span, gaps: List<Spa
   } by {
     validity.warm_ups_add_up(task, own)
     validity.blocks_are_worth_less(week, own, window, gaps, level, level)
+
+    // A block is at most the level, plus what it's worth beyond it.
     prove own.sum(block => block.warm_up + block.work)
       <= own.sum(block => worth(block.warm_up + block.work, level, level) + level)
     prove own.sum(block => block.warm_up + block.work)
@@ -111,15 +108,12 @@ proof fn plan_fits_the_gaps(week: Week, blocks: List<Block>, stretch: Stretch, g
     prove blocks_of(blocks, block.task).has(block)
   }
 
-  prove every block in inside { block.warm_up + block.work >= shortest }
   validity.blocks_are_worth_less(week, inside, stretch.span, gaps, shortest, 0)
   sum_same(
     inside,
     block => block.warm_up + block.work,
     block => worth(block.warm_up + block.work, shortest, 0),
   )
-  prove gaps.sum(gap => worth(gap.end - gap.start, shortest, 0))
-    == minutes_in_long(gaps, stretch.shortest_gap)
 }
 
 proof fn plan_meets_all(week: Week, blocks: List<Block>, all: [Demand], shortest_gap: Int) {
@@ -152,7 +146,4 @@ proof fn plan_meets(week: Week, blocks: List<Block>, demand: Demand) {
   validity.some_stay_apart(blocks, block => block.task == demand.task)
   validity.warm_ups_add_up(task, own)
   prove validity.fit_in(week, own, demand.window)
-  prove every resumes: Int {
-    if must_resume(week, task, demand.window, resumes) { resumes < own.size }
-  }
 }

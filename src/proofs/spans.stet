@@ -27,7 +27,6 @@ pub proof fn run_is_in_one_span(spans: [Span], from: Int, to: Int) {
   require are_apart(spans), from < to, every minute in from..to { covers(spans, minute) }
   claim any span in spans { span.start <= from and to <= span.end }
 
-  prove covers(spans, from)
   prove every span in spans { not covers(spans, span.end) }
 }
 
@@ -35,6 +34,4 @@ pub proof fn minutes_add_up(spans: [Span], from: Int, middle: Int, to: Int) {
   require from <= middle <= to
   claim minutes_covered(spans, from, to)
     == minutes_covered(spans, from, middle) + minutes_covered(spans, middle, to)
-
-  range_list_join(from, middle, to)
 }

@@ -16,19 +16,9 @@ proof fn passed_between(all: [Span], from: Int, to: Int) {
   if from <= to { spans.parts_add_up(all, from, to) }
 }
 
-proof fn totals_add_up(all: [Span], totals: [Int], count: Int) {
-  require are_totals(all, totals), 0 <= count <= all.size
-  claim totals[count] == all[..count].sum(span => span.end - span.start)
-  decreases count
-
-  if count > 0 { totals_add_up(all, totals, count - 1) }
-}
-
 proof fn passed_is_bounded(all: [Span], totals: [Int], time: Int) {
   require are_totals(all, totals)
   claim passed(all, time) <= totals[all.size]
-
-  totals_add_up(all, totals, all.size)
 }
 
 // The spans before `at` are over at `time`, and those after it haven't started.
@@ -38,12 +28,7 @@ proof fn passed_at(all: [Span], totals: [Int], at: Int, time: Int) {
   claim passed(all, time)
     == totals[at] + if at < all.size { max(time - all[at].start, 0) } else { 0 }
 
-  totals_add_up(all, totals, at)
   prove passed(all[..at], time) == totals[at]
-  if at < all.size {
-    prove passed(all[at + 1..], time) == 0
-    prove all == all[..at] + [all[at]] + all[at + 1..]
-  }
 }
 
 // Whether there's enough time after `time`, or before it, shows in what the clock reads.
@@ -59,10 +44,7 @@ proof fn readings(clock: Timeline, time: Int, minutes: Int) {
   } by {
     passed_is_bounded(clock.spans, clock.totals, other)
     passed_between(clock.spans, time, other)
-    passed_between(clock.spans, other, time)
   }
-
-  passed_is_bounded(clock.spans, clock.totals, time)
 }
 
 // When the clock first reads `target`, which it does in the span at `at`.
@@ -74,16 +56,6 @@ proof fn reading_in_span(clock: Timeline, at: Int, target: Int) {
   } by {
     first = clock.spans[at].start + target - clock.totals[at]
     passed_at(clock.spans, clock.totals, at, first)
-    passed_at(clock.spans, clock.totals, at, first - 1)
     passed_between(clock.spans, first, time)
-    passed_between(clock.spans, time, first - 1)
   }
-}
-
-proof fn some_stay_apart(all: [Span], is_kept: fn(Span) -> Bool) {
-  require are_apart(all)
-  claim are_apart(all.filter(is_kept))
-  decreases all.size
-
-  if all.size > 0 { some_stay_apart(all[..all.size - 1], is_kept) }
 }

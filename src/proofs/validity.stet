@@ -19,17 +19,6 @@ proof fn first_block_waits_longest(week: Week, blocks: [Block], later: Int, earl
   )
 
   some_stay_apart(blocks, block => block.task == later)
-  first = blocks_of(blocks, later)[0]
-  prove every block in blocks_of(blocks, later) { first.start <= block.start }
-  prove every block in blocks_of(blocks, later) {
-    every sent in blocks_of(blocks, earlier) {
-      if week.is_reviewed(week.tasks[earlier], end_of(sent), first.start) {
-        week.is_reviewed(week.tasks[earlier], end_of(sent), block.start)
-      }
-    }
-  } by {
-    spans.minutes_add_up(week.hours, end_of(sent), first.start, block.start)
-  }
 }
 
 // A length's minutes beyond `allowance`, if it's at least `shortest`. Two lengths are never worth
@@ -57,11 +46,6 @@ pub proof fn blocks_are_worth_less(
   }
 
   worth_until(blocks, gaps, window.end, shortest, allowance)
-  sum_le(
-    gaps,
-    gap => worth(min(gap.end, window.end) - gap.start, shortest, allowance),
-    gap => worth(gap.end - gap.start, shortest, allowance),
-  )
 }
 
 proof fn worth_until(blocks: [Block], gaps: [Span], time: Int, shortest: Int, allowance: Int) {
@@ -77,24 +61,6 @@ proof fn worth_until(blocks: [Block], gaps: [Span], time: Int, shortest: Int, al
 
   if blocks.last() is some(last) {
     worth_until(blocks[..blocks.size - 1], gaps, last.start, shortest, allowance)
-    one_more_block(last, gaps, time, shortest, allowance)
-  }
-}
-
-proof fn one_more_block(block: Block, gaps: [Span], time: Int, shortest: Int, allowance: Int) {
-  require block.start < end_of(block) <= time, 0 <= allowance <= shortest
-  claim gaps.sum(gap => worth(min(gap.end, time) - gap.start, shortest, allowance))
-    >= gaps.sum(gap => worth(min(gap.end, block.start) - gap.start, shortest, allowance))
-      + if any gap in gaps { gap.start <= block.start and end_of(block) <= gap.end } {
-        worth(block.warm_up + block.work, shortest, allowance)
-      } else {
-        0
-      }
-
-  decreases gaps.size
-
-  if gaps.size > 0 {
-    one_more_block(block, gaps[..gaps.size - 1], time, shortest, allowance)
   }
 }
 
@@ -104,10 +70,7 @@ pub proof fn warm_ups_add_up(task: Task, own: [Block]) {
   claim own.sum(block => block.warm_up + block.work)
     == task.estimate + (own.size - 1) * task.warm_up
 
-  prove own.size > 0
-
   sum_bounds(own[1..], block => block.warm_up, task.warm_up, task.warm_up)
-  prove own == [own[0]] + own[1..]
 }
 
 pub proof fn blocks_take_free_time(week: Week, blocks: [Block], from: Int, to: Int) {
@@ -121,8 +84,6 @@ pub proof fn blocks_take_free_time(week: Week, blocks: [Block], from: Int, to: I
 
   if blocks.last() is some(last) {
     blocks_take_free_time(week, blocks[..blocks.size - 1], from, last.start)
-    range_list_join(from, last.start, to)
-    range_list_join(last.start, end_of(last), to)
     prove week.free_minutes(last.start, end_of(last)) == last.warm_up + last.work
   }
 }

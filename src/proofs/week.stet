@@ -1,10 +1,5 @@
 part of week
 
-pub proof fn Week.gaps_count(self, gaps: [Span], from: Int, to: Int) {
-  require @has_gaps(gaps), Int.min_value() <= from, to <= Int.max_value()
-  claim spans.minutes_covered(gaps, from, to) == @free_minutes(from, to)
-}
-
 pub proof fn Week.gaps_in_add_up(self, window: Span, gaps: [Span]) {
   require @has_gaps_in(window, gaps)
   claim gaps.sum(gap => gap.end - gap.start) == @free_minutes(window.start, window.end)

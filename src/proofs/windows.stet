@@ -27,30 +27,11 @@ spec fn is_reviewed_no_later(week: Week, task: Int, bound: Int) -> Bool {
   }
 }
 
-proof fn more_time_is_enough(clock: Timeline, from: Int, minutes: Int) {
-  claim every later: Int {
-    every to: Int {
-      if from <= later and clock.has_time(later, to, minutes) { clock.has_time(from, to, minutes) }
-    }
-  } by {
-    spans.minutes_add_up(clock.spans, from, later, to)
-  }
-}
-
 proof fn starts_after(week: Week, clocks: Clocks, task: Int, earlier: Int, start: Int, done: Int) {
   require week.has_clocks(clocks), 0 <= earlier < task < week.tasks.size
   require week.tasks[task].after.has(earlier), starts_no_sooner(week, earlier, start)
   require is_done_no_sooner(week.tasks[earlier], start, clocks, done)
   claim starts_no_sooner(week, task, done)
-
-  prove every work: Span {
-    if start <= work.start and week.has_room(week.tasks[earlier], work.start, work.end) {
-      clocks.free.has_time(start, work.end, week.tasks[earlier].estimate)
-    }
-  } by {
-    week.gaps_count(clocks.free.spans, work.start, work.end)
-    spans.minutes_add_up(clocks.free.spans, start, work.start, work.end)
-  }
 }
 
 proof fn reviewed_before(week: Week, clocks: Clocks, task: Int, later: Int, end: Int, start: Int) {
@@ -64,18 +45,7 @@ proof fn reviewed_before(week: Week, clocks: Clocks, task: Int, later: Int, end:
       clocks.free.has_time(work.start, end, week.tasks[later].estimate)
     }
   } by {
-    week.gaps_count(clocks.free.spans, work.start, work.end)
     spans.minutes_add_up(clocks.free.spans, work.start, work.end, end)
-  }
-
-  prove every time: Int {
-    every work: Span {
-      if work.start <= start and week.is_reviewed(week.tasks[task], time, work.start) {
-        week.is_reviewed(week.tasks[task], time, start)
-      }
-    }
-  } by {
-    spans.minutes_add_up(week.hours, time, work.start, start)
   }
 }
 
