@@ -27,3 +27,20 @@ test "a distant task is left for later, unless a nearer one waits for it" {
     == ["groundwork []", "library [0]", "release [1]"]
   expect selection.week.hours.size == 2
 }
+
+test "a task still waits for the same one when another is left out before them" {
+  taken = select_two_days([
+    task("someday", 2881),
+    task("code", 2880),
+    task("mail", 2880),
+    task("ship", 2880, after: [1]),
+  ]).week.tasks
+  expect taken.map(planned => "{planned.name} {planned.after}")
+    == ["code []", "mail []", "ship [0]"]
+}
+
+// A stretch can end there, and its free time would be too little if the calendar stopped sooner.
+test "the calendar is laid out up to the `from` of a distant task that a nearer one waits for" {
+  distant = Task { ..task("groundwork", 9_000_000), not_before: 5 * 1440 }
+  expect select_two_days([distant, task("release", 2880, after: [0])]).week.hours.size == 3
+}

@@ -32,7 +32,7 @@ pub data Week {
 } where spans.are_separate(hours) and are_in_waiting_order(tasks)
 
 // Whether each task comes after those that it waits for.
-fn are_in_waiting_order(tasks: [Task]) -> Bool {
+pub fn are_in_waiting_order(tasks: [Task]) -> Bool {
   every i, task in tasks { task.after.all(earlier => earlier < i) }
 }
 
