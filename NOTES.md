@@ -30,6 +30,8 @@
 - Focus work goes ahead of anything that can still meet its deadline. In a tight week, that preference
   gives way to finding a plan at all.
 - Otherwise the most urgent task goes first, and among equals the largest that fits without a split.
+- A block may stop short of its gap's end, to leave a rest that the later gaps can hold in blocks of
+  at least the minimum.
 - An overdue task makes the week impossible, until its deadline is moved or its line is removed.
 - Names are unique, and `after` has to name a task in the file, so remove it along with a finished task.
 - An optional meeting is kept in every plan, and is only ever suggested for skipping.

@@ -70,20 +70,43 @@ A meeting on weekdays repeats every week, and one with no times takes the whole 
 up, and may name a date too. If none names a weekday, you work from 09:00 to 17:00, Monday to Friday.
 
 ## What's proved, checked and tested
-**Proved:** the gaps are exactly the working minutes that no meeting takes.
+The proofs start from the tasks, working hours and meetings as they were read and laid out, and end at
+the numbers that are handed over to be printed. They don't say that the program never stops on an error.
 
-**Checked on every run,** so that a mistake stops the program before it prints:
-- In a plan, each task's work equals its estimate. No block overlaps a meeting or another block, is
-  outside working hours, has less work than its minimum or ends after its deadline. It's proved that
-  this check can't be skipped, and that it means those things.
-- The same check covers warm-ups, reviews, `from` and `after`. Those parts of it are only tested.
-- An impossible week comes with a stretch whose listed work and warm-up exceed its free time. The free
-  time is proved to be a true count of its minutes. That the listed work has to fall in the stretch is
-  only tested.
-- Advice to skip meetings comes from a plan that passed the check without them. The meetings named are
-  proved to be optional.
+**Proved:**
+- The gaps are exactly the working minutes that no meeting takes.
+- Each task reaches the planner unchanged and waiting for the same tasks, or is listed as due too far
+  ahead. One that's due within `--days` is never left out.
+- If the answer is "Impossible", or that the gaps are too short, then no plan keeps the rules below.
+- A stretch lists only your own tasks, each once and at its estimate. None could be worked on outside
+  the stretch, given the start, its `from`, deadline and review, and the tasks before and after it.
+- A task in a stretch is charged no more warm-ups than it would pay with the gaps to itself. If it
+  wouldn't fit even then, it's charged at most one for each gap that it could resume in.
+- A stretch's free time is a true count of its minutes. If it's given for gaps of some length or more,
+  it's a true count of those, and none of the tasks listed could use a shorter one.
+- The same goes for the stretches under "Skipping every optional meeting wouldn't be enough", with just
+  the required meetings. No choice of optional ones to skip would give a plan then.
+- The meetings that you're told to skip are optional, and you're only told that there are none if so.
 
-**Only tested:** reading the files, laying out the calendar, printing, the preference for long gaps,
-and that the search finds a plan. On thousands of tiny weeks it agrees with trying everything, and it
-plans sample weeks and months that are 95% full. It can miss a plan that uses almost every minute, and
-then says "No plan found", never "Impossible".
+**Checked on every run,** so that a mistake stops the program before it prints. It's proved that the
+checks can't be skipped, and that the first accepts exactly the plans that keep these rules:
+- In a plan, each task's work equals its estimate, and every block but its first has its warm-up on top.
+  No block overlaps a meeting or another block, is outside working hours or has less work than its
+  minimum. None starts before the plan does, before its `from`, or before the tasks that it's `after`
+  and their reviews are done. Each task and its review are done by its deadline.
+- A stretch's work and warm-ups exceed its free time.
+- Advice to skip meetings comes from a plan that passed the first check without them.
+
+**Only tested:**
+- Reading the files, laying out the calendar and printing. Hundreds of drawn inputs, which use every
+  field and option, go through the whole command. Each line that it prints is judged by the files' own
+  numbers, and its advice is taken to see that a plan follows.
+- That an overloaded stretch is always found. So "there's enough free time" and "no stretch has more
+  work than free time" are tested, on those same inputs.
+- That the list of meetings to skip is short. In tiny weeks, none of them could be kept.
+- The preference for long gaps. In drawn weeks with time to spare, other work never takes time that
+  waiting focus work could use. In sample weeks up to 70% full, focus work gets the same time as it would
+  alone, if the rest fits around that. In fuller weeks and in months, that sometimes gives way.
+- That the search finds a plan. On thousands of tiny weeks it agrees with trying everything, and it plans
+  sample weeks and months that are 95% full. It can miss a plan that uses almost every minute, or rarely
+  one with room to spare but an awkward fit. It then says "No plan found", never "Impossible".
