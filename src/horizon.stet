@@ -73,11 +73,6 @@ fn needed_by(tasks: [Task], time: Int) -> List<Bool> {
   for i, task in reverse tasks {
     invariant is_needed.size == tasks.size
       and every j, other in tasks { is_needed[j] or other.due > time }
-    invariant every j in i..tasks.size {
-      if is_needed[j] {
-        every earlier in tasks[j].after { is_needed[earlier] }
-      }
-    }
 
     if is_needed[i] {
       spec before = is_needed

@@ -27,7 +27,6 @@ proof fn longest_are_too_few(task: Task, gaps: [Span], lengths: [Int], count: In
   claim is_too_few(task, gaps, count)
 
   level = lengths[count]
-  prove lengths == lengths[..count] + lengths[count..]
   prove lengths[count..].sum(length => worth(length, level, level)) == 0
   prove lengths[..count].sum(length => worth(length, level, level))
     == lengths[..count].sum(length => length - level)
@@ -92,7 +91,6 @@ proof fn plan_fits_the_gaps(week: Week, blocks: List<Block>, stretch: Stretch, g
   inside = blocks.filter(block => is_for(stretch.demands, block))
   shortest = max(stretch.shortest_gap, 0)
   plan_meets_all(week, blocks, stretch.demands, stretch.shortest_gap)
-  filter_sum(blocks, block => is_for(stretch.demands, block), block => block.warm_up + block.work)
   validity.some_stay_apart(blocks, block => is_for(stretch.demands, block))
   prove every demand in stretch.demands {
     every block in blocks_of(blocks, demand.task) {

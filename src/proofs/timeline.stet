@@ -56,6 +56,5 @@ proof fn reading_in_span(clock: Timeline, at: Int, target: Int) {
   } by {
     first = clock.spans[at].start + target - clock.totals[at]
     passed_at(clock.spans, clock.totals, at, first)
-    passed_between(clock.spans, first, time)
   }
 }
