@@ -75,8 +75,8 @@ the numbers that are handed over to be printed. They don't say that the program 
 
 **Proved:**
 - The gaps are exactly the working minutes that no meeting takes.
-- Each task reaches the planner unchanged and waiting for the same tasks, or is listed as due too far
-  ahead. One that's due within `--days` is never left out.
+- Each task reaches the planner unchanged and waiting for the same tasks, unless it's due after the
+  cutoff and is listed for later. Working out the cutoff from `--days` is only tested.
 - If the answer is "Impossible", or that the gaps are too short, then no plan keeps the rules below.
 - A stretch lists only your own tasks, each once and at its estimate. None could be worked on outside
   the stretch, given the start, its `from`, deadline and review, and the tasks before and after it.
@@ -103,7 +103,7 @@ checks can't be skipped, and that the first accepts exactly the plans that keep 
   numbers, and its advice is taken to see that a plan follows.
 - That an overloaded stretch is always found. So "there's enough free time" and "no stretch has more
   work than free time" are tested, on those same inputs.
-- That the list of meetings to skip is short. In tiny weeks, none of them could be kept.
+- That the list of meetings to skip is short. In tiny weeks, each one on it is needed.
 - The preference for long gaps. In drawn weeks with time to spare, other work never takes time that
   waiting focus work could use. In sample weeks up to 70% full, focus work gets the same time as it would
   alone, if the rest fits around that. In fuller weeks and in months, that sometimes gives way.
