@@ -125,6 +125,17 @@ test "a week with enough free time is never called impossible" with scenarios {
   })
 }
 
+test "a long task gets the week's only long gap, though many chores are due before it"
+    with scenarios {
+  with_tool(() => {
+    write_file("calendar", "hours mon-fri 09:00-12:00\nStandup | tue-fri 10:00-10:15")
+    chores = List.filled_by(6, i => "Chore {i} | 30m | due 2027-01-14")
+    result = focus(chores + ["Migrate | 3h | min 3h | due 2027-01-15"])
+    expect result.exit_code == 0
+    expect result.stdout.starts_with("Mon 2027-01-11\n  09:00-12:00  Migrate")
+  })
+}
+
 test "the options set the warm-up and how far to look" with scenarios {
   with_tool(() => {
     expect focus(["a | 2h | due 2027-01-11"], "--warm-up 25m").stdout

@@ -1,3 +1,4 @@
+import ./planner
 import ./samples
 import ./validity
 import ./week { Task }
@@ -75,4 +76,16 @@ test "it finds a plan for weeks and months that are 95% full" {
     var effort = 2_000_000
     expect find_plan(given, edit effort) is :found(blocks) and validity.is_valid(given, blocks)
   }
+}
+
+fn is_planned(given: Week) -> Bool {
+  var effort = planner.full_effort
+  find_plan(given, edit effort) is :found(blocks) and validity.is_valid(given, blocks)
+}
+
+test "two short tasks share the only gap that holds both, wherever they are in the file" {
+  hours =
+    List.filled_by(8, i => Span { start: 100 * i, end: 100 * i + if i == 0 { 60 } else { 50 } })
+  (long, short) = (List.filled(7, chore(45, 800)), List.filled(2, chore(30, 800)))
+  expect is_planned(Week { start: 0, hours, meetings: [], tasks: each(short + long, long + short) })
 }
