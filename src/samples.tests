@@ -97,3 +97,40 @@ pub fn mixed_week(seed: Int, days: Int, percent: Int) -> Week {
 
   Week { ..empty, tasks }
 }
+
+// Days of short gaps with a rare long one, which are known to have a plan. Each long gap has a task
+// that needs most of it, and may be due weeks later. Chores take about `percent` of the short gaps.
+pub fn choppy_week(seed: Int, days: Int, percent: Int) -> Week {
+  var rng = random.new(seed)
+  var hours = List<Span>(), tasks = List<Task>()
+  for day in 0..days {
+    var now = day * 1440 + 540
+    while now < day * 1440 + 960 {
+      length = if rng.below(10) == 0 { 30 * rng.between(4, 8) } else { 15 * rng.between(2, 6) }
+      hours.push(Span { start: now, end: now + length })
+      now += length + 15 * rng.between(1, 4)
+      if length >= 120 {
+        tasks.push(long_task(edit rng, length, rng.between(day + 1, days) * 1440, tasks.size))
+      } else if rng.below(100) < percent {
+        due = min(day + rng.between(1, 5), days) * 1440
+        tasks.push(Task { name: "chore", estimate: length, minimum: 30, warm_up: 10, due })
+      }
+    }
+  }
+
+  Week { start: 0, hours, meetings: [], tasks }
+}
+
+fn long_task(edit rng: random.Rng, gap: Int, due: Int, position: Int) -> Task {
+  estimate = gap - 15 * rng.below(3)
+  needs_focus = rng.below(2) == 0
+  Task {
+    name: "long task",
+    estimate,
+    minimum: if needs_focus { 90 } else { estimate },
+    warm_up: 10,
+    needs_focus,
+    due,
+    after: if position > 0 and rng.below(3) == 0 { [position - 1] } else { [] },
+  }
+}

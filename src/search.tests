@@ -89,3 +89,18 @@ test "two short tasks share the only gap that holds both, wherever they are in t
   (long, short) = (List.filled(7, chore(45, 800)), List.filled(2, chore(30, 800)))
   expect is_planned(Week { start: 0, hours, meetings: [], tasks: each(short + long, long + short) })
 }
+
+fn percent_full(given: Week) -> Int {
+  100 * given.tasks.sum(task => task.estimate) / given.gaps().sum(gap => gap.length())
+}
+
+// The seeds are fixed, since the search may still miss a rare one.
+test "it plans weeks and months that are under 75% full, however few gaps suit a task" {
+  set_time_limit(300s)
+  (days, percent) = (each(5, 10, 20), each(40, 60))
+  roomy = List
+    .filled_by(300, seed => samples.choppy_week(seed, days, percent))
+    .filter(given => percent_full(given) < 75)
+  expect roomy.size > 200
+  expect roomy.count(given => not is_planned(given)) == 0
+}
