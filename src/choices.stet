@@ -8,7 +8,7 @@ data Candidate { task: Size, start: Int, latest_end: Int, warm_up: Int, minimum:
 
 // Only this many tasks compete for a block by their rank, and as many again by their deadline, so
 // that a long task file doesn't make each step slow.
-const shortlist_size = 6
+pub const shortlist_size = 6
 
 // Only a task's last few blocks are looked ahead to, so that a large task doesn't make each step
 // slow.

@@ -6,6 +6,7 @@ import random
 import ./choices
 import ./draft { Draft }
 import ./spans { Span }
+import ./stages { Stage }
 import ./week { Block, Week }
 
 // `hardest` is the task whose deadline stopped the search most often.
@@ -31,6 +32,10 @@ const focus_leads: [Int; 4] = [Int.max_value(), 960, 240, 0]
 // An attempt that keeps backing up probably went wrong early on, so it's better to start again.
 const dead_ends_per_attempt = 100
 
+// The second stage of `plan_hardest_first` can give up early, since that only moves a task to the
+// first.
+const second_stage_effort = 100_000
+
 // The first few attempts are made whatever the `effort`. A plan that's found with some effort is
 // found with any more, too.
 pub fn find_plan(week: Week, edit effort: Int) -> Outcome {
@@ -40,33 +45,79 @@ pub fn find_plan(week: Week, edit effort: Int) -> Outcome {
     blame: List.filled(week.tasks.size, 0),
   }
 
-  is_found = search.run()
+  outcome: Outcome = match search.try_in_order() {
+    :complete => :found(search.draft.blocks)
+    :exhausted => :not_found(search.hardest())
+    :gave_up => plan_hardest_first(week, search.hardest(), edit search.effort_left)
+      else search.try_at_random()
+  }
+
   effort = search.effort_left
-  if is_found { return :found(search.draft.blocks) }
-  :not_found(search.blame.find_max_by(count => count) else panic("no tasks need no blocks"))
+  outcome
 }
 
-fn Search.run(edit self) -> Bool {
+fn Search.hardest(self) -> Int {
+  @blame.find_max_by(count => count) else panic("no tasks need no blocks")
+}
+
+fn Search.try_in_order(edit self) -> Ending {
   for lead in focus_leads {
-    if @attempt(@ranks(lead), none, dead_ends_per_attempt) is :complete { return true }
+    if @attempt(@ranks(lead), none, dead_ends_per_attempt) is :complete { return :complete }
   }
 
-  // This settles a small week either way.
-  match @attempt(@ranks(0), @length_step(), 20 * dead_ends_per_attempt) {
-    :complete => return true
-    :exhausted => return false
-    :gave_up => {}
-  }
+  // This settles a week either way, but only if it's so small that no shortlist leaves a task out.
+  ending = @attempt(@ranks(0), @length_step(), 20 * dead_ends_per_attempt)
+  is_small = @draft.tasks.size <= choices.shortlist_size
+  if ending is :exhausted and not is_small { :gave_up } else { ending }
+}
 
+fn Search.try_at_random(edit self) -> Outcome {
   var rng = random.new(1)
   while @effort_left > 0 {
-    spread = 30 << rng.below(7)
+    spread = 30 << rng.below(10)  // It can swap tasks that are due weeks apart.
     ranks = @ranks(rng.below(spread)).map(rank => rank + rng.below(spread))
     step = if rng.below(2) == 0 { some(@length_step()) } else { none }
-    if @attempt(ranks, step, dead_ends_per_attempt) is :complete { return true }
+    if @attempt(ranks, step, dead_ends_per_attempt) is :complete { return :found(@draft.blocks) }
   }
 
-  false
+  :not_found(@hardest())
+}
+
+// Plans the hardest task alone, and the rest around it. If they don't fit, the hardest of those
+// joins it, and so on. With the easy tasks in the way, an attempt would try them in every order,
+// and never get back to a gap that it gave to the wrong task days before. It's none if no easy ones
+// are left.
+fn plan_hardest_first(week: Week, hardest: Int, edit effort: Int) -> Outcome? {
+  var is_first = List.filled(week.tasks.size, false), next = hardest
+  while effort > 0 {
+    stages.choose(week, next, edit is_first)
+    if not is_first.has(false) { return none }
+    first = match plan_stage(Stage(week, is_first, []), effort, edit effort) {
+      :found(blocks) => blocks
+      :not_found(task) => return :not_found(task)  // More tasks wouldn't make it any easier.
+    }
+
+    second = Stage(week, is_first.map(is_in => not is_in), first)
+    match plan_stage(second, min(effort, second_stage_effort), edit effort) {
+      :found(rest) => return :found((first + rest).sorted_by(block => block.start))
+      :not_found(task) => next = task
+    }
+  }
+
+  :not_found(hardest)
+}
+
+// Searches with `allowed` of the `effort`. The outcome gives the tasks' positions in the whole
+// week.
+fn plan_stage(stage: Stage, allowed: Int, edit effort: Int) -> Outcome {
+  var left = allowed
+  outcome = find_plan(stage.week, edit left)
+  effort -= allowed - left
+  match outcome {
+    :found(blocks) =>
+      :found(blocks.map(block => Block { ..block, task: stage.positions[block.task] }))
+    :not_found(hardest) => :not_found(stage.positions[hardest])
+  }
 }
 
 // Ranks each task by the free time before its deadline.
