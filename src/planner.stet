@@ -12,7 +12,7 @@ pub type Verdict =
   | not_found(hardest: Int)
 
 // This is about a second of searching.
-pub const full_effort = 100_000_000
+pub const full_effort = 500_000_000
 
 // What the search uses is taken off `effort`.
 pub fn plan(week: Week, edit effort: Int) -> Verdict {

@@ -15,7 +15,7 @@ pub type Relief =
   | still_no_plan
 
 // Many sets of meetings may be tried, so each gets only a short search.
-const trial_effort = planner.full_effort / 100
+const trial_effort = planner.full_effort / 250
 
 pub fn find(week: Week) -> Relief {
   claim is_true(week, result)
@@ -75,7 +75,7 @@ pub spec fn is_enough(week: Week, skip: Skip) -> Bool {
 fn keep_what_fits(week: Week, all: Skip, order: [Int]) -> Skip {
   claim if is_enough(week, all) { is_enough(week, result) }
 
-  var best = all, batches: List<List<Int>> = [copy order], effort_left = 3 * planner.full_effort
+  var best = all, batches: List<List<Int>> = [copy order], effort_left = planner.full_effort
   while effort_left > 0 and batches.pop() is some(batch) {
     kept = Set.of(batch)
     meetings = best.meetings.filter(i => not kept.has(i))

@@ -1,7 +1,7 @@
 // Searches for a plan. Minimum lengths make this a packing problem, so it may miss one that exists.
 //
 // Each attempt fills the gaps in order of time, and backs up when a deadline can no longer hold.
-// Effort is counted in steps and not in seconds, so the same week always gets the same answer.
+// Effort is counted and not timed, so the same week always gets the same answer.
 import random
 import ./choices
 import ./draft { Draft }
@@ -14,7 +14,6 @@ pub type Outcome = found(List<Block>) | not_found(hardest: Int)
 
 type Search {
   draft: Draft,
-  // Each task that a step looks at uses one unit.
   effort_left: Int,
   // How many dead ends each task has caused.
   blame: List<Int>,
@@ -34,14 +33,23 @@ const dead_ends_per_attempt = 100
 
 // The second stage of `plan_hardest_first` can give up early, since that only moves a task to the
 // first.
-const second_stage_effort = 100_000
+const second_stage_effort = 2_000_000
+
+// These were measured, so that a unit of effort takes about as long in any shape of week.
+fn setup_effort(week: Week) -> Int {
+  100 * (week.tasks.size + week.meetings.size + week.hours.size)
+}
+
+fn step_effort(draft: Draft) -> Int { 40 + 2 * draft.tasks.size }
+
+fn fork_effort(draft: Draft, blocks: [Block]) -> Int { 100 + 8 * draft.tasks.size + blocks.size }
 
 // The first few attempts are made whatever the `effort`. A plan that's found with some effort is
 // found with any more, too.
 pub fn find_plan(week: Week, edit effort: Int) -> Outcome {
   var search = Search {
     draft: Draft(week),
-    effort_left: effort,
+    effort_left: effort - setup_effort(week),
     blame: List.filled(week.tasks.size, 0),
   }
 
@@ -148,12 +156,13 @@ fn Search.attempt(edit self, ranks: [Int], length_step: Int?, max_dead_ends: Int
   var forks = List<Fork>(), seen = Set<u64>(), dead_ends = 0
   var now = @draft.windows.map(window => window.start).min() else return :complete
   while not @draft.is_complete() {
-    @effort_left -= @draft.tasks.size
+    @effort_left -= step_effort(@draft)
     if @draft.late_task(now) is some(task) {
       @blame[task] += 1
     } else if seen.add(@draft.fingerprint(now)) {
       room = @room_from(now)
       blocks = choices.next_blocks(@draft, room, ranks, length_step)
+      @effort_left -= fork_effort(@draft, blocks)
       forks.push(Fork { room, block_count: @draft.blocks.size, blocks })
     }
 
@@ -163,7 +172,12 @@ fn Search.attempt(edit self, ranks: [Int], length_step: Int?, max_dead_ends: Int
     }
 
     edit fork = forks.last() else return :exhausted
-    if dead_ends > max_dead_ends { return :gave_up }
+
+    // With every length to try, one dead end can take thousands of steps.
+    if dead_ends > max_dead_ends or (length_step is not none and @effort_left <= 0) {
+      return :gave_up
+    }
+
     now = @take_next(edit fork)
   }
 
