@@ -44,3 +44,8 @@ test "the calendar is laid out up to the `from` of a distant task that a nearer 
   distant = Task { ..task("groundwork", 9_000_000), not_before: 5 * 1440 }
   expect select_two_days([distant, task("release", 2880, after: [0])]).week.hours.size == 3
 }
+
+test "a task that's on hold for a century doesn't have the calendar laid out that far" {
+  on_hold = Task { ..task("groundwork", 90_000_000), not_before: 50_000_000 }
+  expect select_two_days([on_hold, task("release", 2880, after: [0])]).week.hours.size == 2
+}
