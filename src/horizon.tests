@@ -49,3 +49,18 @@ test "a task that's on hold for a century doesn't have the calendar laid out tha
   on_hold = Task { ..task("groundwork", 90_000_000), not_before: 50_000_000 }
   expect select_two_days([on_hold, task("release", 2880, after: [0])]).week.hours.size == 2
 }
+
+type Day = Int where -2 <= it <= 1000
+data Drawn { due: Day, from: Day?, waits_for_previous: Bool }
+
+test "no date in the task file has the calendar laid out past the cutoff" (drawn: List<Drawn>) {
+  tasks = List.filled_by(drawn.size, i => Task {
+    ..task("{i}", 1440 * max(drawn[i].due, (drawn[i].from else -3) + 1)),
+    not_before: 1440 * (drawn[i].from else -3),
+    after: if i > 0 and drawn[i].waits_for_previous { [i - 1] } else { [] },
+  })
+
+  chosen = select_two_days(tasks).week
+  expect chosen.hours.all(hours => hours.end <= 2880)
+  expect chosen.meetings.all(meeting => meeting.span.start < 2880)
+}
