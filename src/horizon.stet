@@ -45,7 +45,7 @@ pub fn select(tasks: [Task], calendar: Calendar, ahead: Span) -> Selection {
       taken.push(Task { ..task, after: task.after.map(earlier => positions[earlier]) })
 
       // A task that's due later was taken for the sake of one that isn't, so it's needed by then.
-      end = max(end, max(min(task.due, ahead.end), task.not_before))
+      end = max(end, min(task.due, ahead.end))
     } else {
       later.push(task)
     }

@@ -39,12 +39,6 @@ test "a task still waits for the same one when another is left out before them" 
     == ["code []", "mail []", "ship [0]"]
 }
 
-// A stretch can end there, and its free time would be too little if the calendar stopped sooner.
-test "the calendar is laid out up to the `from` of a distant task that a nearer one waits for" {
-  distant = Task { ..task("groundwork", 9_000_000), not_before: 5 * 1440 }
-  expect select_two_days([distant, task("release", 2880, after: [0])]).week.hours.size == 3
-}
-
 test "a task that's on hold for a century doesn't have the calendar laid out that far" {
   on_hold = Task { ..task("groundwork", 90_000_000), not_before: 50_000_000 }
   expect select_two_days([on_hold, task("release", 2880, after: [0])]).week.hours.size == 2

@@ -107,6 +107,20 @@ test "an overload says what cut a task's time short" with scenarios {
   })
 }
 
+test "a task that can't start until after it's needed is shown at the time that it's needed"
+    with scenarios {
+  with_tool(() => {
+    expect focus([
+      "a | 1h | due 9999-12-31 | from 9000-01-01",
+      "b | 1h | due 2027-01-12 | after a",
+    ]).stdout
+      .contains("""
+        As of Tue 2027-01-12 12:00, no time is left for 1h of work.
+          a  1h  due Fri 9999-12-31, from Wed 9000-01-01, before b
+        """)
+  })
+}
+
 test "a week with enough free time is never called impossible" with scenarios {
   with_tool(() => {
     too_long = focus(["a | 3h | min 3h | due 2027-01-11"])

@@ -20,6 +20,10 @@ fn length_text(minutes: Int) -> Text {
 
 fn day_text(day: Int) -> Text { "{sketch.weekday_names[day % 7]} {sketch.date(day)}" }
 
+fn start_text(time: Int) -> Text {
+  if time % day_minutes == 0 { day_text(time / day_minutes) } else { end_text(time) }
+}
+
 fn end_text(time: Int) -> Text {
   if time % day_minutes == 0 { return day_text(time / day_minutes - 1) }
   "{day_text(time / day_minutes)} {sketch.clock(time % day_minutes)}"
@@ -234,6 +238,7 @@ fn check_demand(given: Sketch, minutes: Minutes, stretch: Headline, row: [Text])
 fn notes(given: Sketch, job: Job) -> List<Text> {
   var all: List<Text> = ["due {end_text(job.due)}"]
   if job.due <= given.start { all.push("overdue") }
+  if job.from is some(from) and from > given.start { all.push("from {start_text(from)}") }
   if job.review > 0 { all.push("needs {length_text(job.review)} for review") }
   all
     + job.after.map(name => "after {name}")

@@ -115,6 +115,7 @@ fn demand_row(week: Week, demand: Demand) -> List<Text> {
   warm_up = if demand.warm_up > 0 { " + {length_text(demand.warm_up)} warm-up" } else { "" }
   var notes: List<Text> = ["due {end_text(task.due)}"]
   if task.due <= week.start { notes.push("overdue") }
+  if task.not_before > week.start { notes.push("from {start_text(task.not_before)}") }
   if task.review > 0 { notes.push("needs {length_text(task.review)} for review") }
   for earlier in task.after { notes.push("after {week.tasks[earlier].name}") }
   for later in week.tasks {

@@ -204,9 +204,9 @@ fn Days.has(self, day: Int) -> Bool {
   }
 }
 
-// The meetings from the start to the last time that matters to a planned job.
+// The meetings from the start to the last deadline that matters.
 pub fn Sketch.visits(self) -> List<Visit> {
-  last = @planned_jobs().map(job => max(min(job.due, @horizon()), job.from else 0)).max() else 0
+  last = @planned_jobs().map(job => min(job.due, @horizon())).max() else 0
   var visits = List<Visit>()
   for day in 0..day_count {
     for event in @events {

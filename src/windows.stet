@@ -1,5 +1,6 @@
 // Works out a window for each task: a span that any valid plan has all of the task's blocks in.
-// It's empty if the task has no time at all.
+// If the task has no time at all, it's empty, and at the time when the work had to be over. So no
+// window reaches past the last deadline, where the calendar ends.
 part proofs/windows
 
 import ./spans { Span }
@@ -68,7 +69,8 @@ pub fn loose(week: Week, clocks: Clocks) -> List<Span> {
   proved require week.has_clocks(clocks)
   claim are_windows(week, result)
 
-  between(week.tasks.map(task => max(week.start, task.not_before)), latest_ends(week, clocks))
+  starts = week.tasks.map(task => max(week.start, task.not_before))
+  between(week, starts, latest_ends(week, clocks))
 }
 
 // Each also starts late enough for the tasks that it waits for, and their reviews.
@@ -76,11 +78,14 @@ pub fn tight(week: Week, clocks: Clocks) -> List<Span> {
   proved require week.has_clocks(clocks)
   claim are_windows(week, result)
 
-  between(earliest_starts(week, clocks), latest_ends(week, clocks))
+  between(week, earliest_starts(week, clocks), latest_ends(week, clocks))
 }
 
-fn between(starts: [Int], ends: [Int]) -> List<Span> {
-  List.filled_by(starts.size, i => Span { start: starts[i], end: max(ends[i], starts[i]) })
+fn between(week: Week, starts: [Int], ends: [Int]) -> List<Span> {
+  List.filled_by(starts.size, i => {
+    end = max(ends[i], week.start)
+    Span { start: min(starts[i], end), end }
+  })
 }
 
 fn earliest_starts(week: Week, clocks: Clocks) -> List<Int> {
