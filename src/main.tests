@@ -190,6 +190,13 @@ test "bad input is refused with 2" with scenarios {
   })
 }
 
+test "a comment doesn't hide the meetings after it, when lines end in a bare CR" with scenarios {
+  with_tool(() => {
+    write_file("calendar", "# My week\rPlanning | mon 09:00-12:00\r")
+    expect focus(["a | 1h | due 2027-01-11"]).stdout.contains("12:00-13:00  a")
+  })
+}
+
 test "a name can't send codes to the terminal" with scenarios {
   with_tool(() => {
     result = focus(["a\u{1b}[2J | {each("1h", "99h", "bad\u{1b}")} | due 2027-01-11"])
