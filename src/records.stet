@@ -37,3 +37,21 @@ test "blank lines, comments and extra spaces are skipped" {
 }
 
 expect parse("\n| 1h") fails LineError { line: 2, message: "the name is missing" }
+
+table LineEnd | text: Str {
+  lf          | "\n"
+  cr_lf       | "\r\n"
+  cr          | "\r"
+}
+
+test "each record is read, with its line, however the lines end" (lines: List<(Bool, LineEnd)>) {
+  var text = "", expected = List<Record>()
+  for i, (is_record, end) in lines {
+    text.add("{if is_record { "a | b" } else { "# note" }}{end.text}")
+    if is_record {
+      expected.push(Record { line: i + 1, name: "a", fields: ["b"] })
+    }
+  }
+
+  expect parse(text) == expected
+}
