@@ -6,7 +6,8 @@ pub data LineError { line: Int, message: Text }
 
 pub fn parse(text: Str) -> List<Record> {
   var records = List<Record>()
-  for index, line in text.trim_prefix("\u{feff}").lines() {
+  plain = text.trim_prefix("\u{feff}").replace("\r\n", "\n").replace("\r", "\n")
+  for index, line in plain.lines() {
     if line.is_blank() or is_comment(line.trim()) { continue }
     parts = line.split('|').map(part => part.words().list().join(" "))
     if parts[0].is_empty() {
