@@ -104,3 +104,26 @@ test "it plans weeks and months that are under 75% full, however few gaps suit a
   expect roomy.size > 200
   expect roomy.count(given => not is_planned(given)) == 0
 }
+
+// The advice is tried with little effort, and has to work when it's taken and run with all of it.
+test "a plan that's found with some effort is found with more" {
+  set_time_limit(120s)
+  var found_late = 0
+  for seed in 0..60 {
+    given = samples.choppy_week(seed, 10, 70)
+    var plans = List<List<Block>>()
+    for limit in [0, 300_000, 1_000_000, 3_000_000, 10_000_000] {
+      var effort = limit
+      if find_plan(given, edit effort) is :found(blocks) {
+        if plans.is_empty() and limit > 0 { found_late += 1 }
+        plans.push(blocks)
+      } else {
+        expect plans.is_empty()
+      }
+    }
+
+    expect plans.all(blocks => blocks == plans[0])
+  }
+
+  expect found_late > 5
+}
