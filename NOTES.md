@@ -10,6 +10,22 @@
 - **How long is "the week"?** The plan runs to the last deadline, so that a large task due next Monday
   isn't overlooked. `--days` sets how far ahead a deadline counts.
 - **Which calendar format?** The spec names none, so it's plain text. iCalendar files aren't read.
+- **Should a task beyond `--days` be able to make the week impossible?** It can't here. With `--days 7`,
+  200 hours due on the eighth day are only listed, and the exit code is 0. It could warn, or count the
+  part that has to be done sooner.
+- **Should a chore that focus work waits for jump the queue?** It doesn't, unless a deadline needs it.
+  So other chores can take the only long gap, and the focus work is split over shorter ones later.
+- **Which lines that begin with `#` are comments?** All but those with a digit next. So `#ABC-12 Fix
+  login | 2h | ...` is dropped without a word, and `#1:1 with Sam | ...` stays in the calendar. Asking
+  for a space after the `#` would be one plain rule, but would bring back lines commented out without one.
+- **Should `hours | mon-fri 10:00-18:00` be refused?** With the `|`, it's a meeting named "hours", so the
+  plan avoids just the time that was meant for work.
+- **Do reviewers work on a company holiday?** They do here, since an all-day event may be only your own
+  leave. A review can be shown as done on a day when nobody is in.
+- **Does anyone work through a change of daylight saving time?** It isn't allowed for, so hours from 00:00
+  to 04:00 count as four on the night that has three.
+- **Is a shorter list of meetings to skip worth a longer wait?** The advice stops after a few seconds. In
+  a very full week or month, several of the meetings that it names may not be needed.
 
 ## Rules that must always hold
 1. A planned task gets exactly the minutes that I estimated. Warm-up is extra, and is charged each time
@@ -22,8 +38,8 @@
 6. I'm only told to skip optional meetings, and skipping the ones named really gives me a plan.
 
 ## Other rules
-- Times are on the local wall clock, in whole minutes. A change to or from daylight saving time inside
-  working hours isn't allowed for.
+- Times are on the local wall clock, in whole minutes.
+- A line may end in LF, CR LF or CR.
 - A task's first block has no warm-up, and warm-up doesn't count toward a block's minimum.
 - A review's wait runs during working hours, meetings and all-day events included, and takes none of
   your time.
@@ -33,6 +49,8 @@
 - A block may stop short of its gap's end, to leave a rest that the later gaps can hold in blocks of
   at least the minimum.
 - An overdue task makes the week impossible, until its deadline is moved or its line is removed.
+- A task with no time at all is reported at the time when its work had to be over, or at the start if
+  that has passed.
 - Names are unique, and `after` has to name a task in the file, so remove it along with a finished task.
 - An optional meeting is kept in every plan, and is only ever suggested for skipping.
 - The advice favors fewer meetings, and then fewer minutes. It's always enough, but may not be the

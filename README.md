@@ -38,7 +38,7 @@ To take that advice, add `| except 2027-01-12` to the talk's line in the calenda
 |-|-|-|
 | `--from 2027-01-11T13:00` | When the plan starts. The time can be left out. | now |
 | `--warm-up 15m` | The cost of resuming a task that doesn't give its own. | 10m |
-| `--days 14` | Tasks due further ahead are listed, but only planned if a nearer one waits for them. | 365 |
+| `--days 14` | The first day counts as one. Tasks due later are listed, but only planned if a nearer one waits for them. | 365 |
 
 It exits with 0 for a plan, 1 if the week is impossible, 2 for bad input, 3 if no plan was found
 although no stretch is overloaded, and 4 if the output couldn't be written.
@@ -103,10 +103,13 @@ checks can't be skipped, and that the first accepts exactly the plans that keep 
   numbers, and its advice is taken to see that a plan follows.
 - That an overloaded stretch is always found. So "there's enough free time" and "no stretch has more
   work than free time" are tested, on those same inputs.
-- That the list of meetings to skip is short. In tiny weeks, each one on it is needed.
+- That the list of meetings to skip is short. In tiny weeks, each one on it is needed. In very full ones,
+  it can name several more than you need.
 - The preference for long gaps. In drawn weeks with time to spare, other work never takes time that
   waiting focus work could use. In sample weeks up to 70% full, focus work gets the same time as it would
   alone, if the rest fits around that. In fuller weeks and in months, that sometimes gives way.
 - That the search finds a plan. On thousands of tiny weeks it agrees with trying everything, and it plans
-  sample weeks and months that are 95% full. It can miss a plan that uses almost every minute, or rarely
-  one with room to spare but an awkward fit. It then says "No plan found", never "Impossible".
+  sample weeks and months that are 95% full, and ones under 75% full with few gaps that suit their long
+  tasks. It can miss a plan that uses almost every minute, or rarely one with room to spare but an awkward
+  fit. It then says "No plan found", never "Impossible".
+- That it gives up in seconds. A year that's too full is answered in that time, with 4 tasks or 1,000.

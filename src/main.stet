@@ -26,7 +26,7 @@ data Options {
   tasks: cli.File,
   calendar: cli.File,
   from: Text?,            // start at 2027-01-11 or 2027-01-11T13:00, and not now
-  days: DayCount = 365,   // leave out tasks that are due more than N days ahead
+  days: DayCount = 365,   // leave out tasks that aren't due in the first N days
   warm_up: Text = "10m",  // the cost of resuming a task that doesn't give its own
 }
 
