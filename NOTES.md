@@ -1,18 +1,6 @@
 # Notes
 
 ## Open questions about the spec
-- **What if no plan is found, and no stretch is overloaded?** Minimum lengths make planning a packing
-  problem, so this can happen. The spec allows "impossible" only with an overloaded stretch, so this is a
-  third answer, "No plan found", with its own exit code. That includes a week whose gaps are all too short
-  for a task, where the answer shows the stretch and the gap length that's lacking.
-- **Is warm-up part of a stretch's required work?** It is here, but only the warm-ups that a task would
-  pay even with the longest gaps to itself. The report shows them separately.
-- **How long is "the week"?** The plan runs to the last deadline, so that a large task due next Monday
-  isn't overlooked. `--days` sets how far ahead a deadline counts.
-- **Which calendar format?** The spec names none, so it's plain text. iCalendar files aren't read.
-- **Should a task beyond `--days` be able to make the week impossible?** It can't here. With `--days 7`,
-  200 hours due on the eighth day are only listed, and the exit code is 0. It could warn, or count the
-  part that has to be done sooner.
 - **Should a chore that focus work waits for jump the queue?** It doesn't, unless a deadline needs it.
   So other chores can take the only long gap, and the focus work is split over shorter ones later.
 - **Which lines that begin with `#` are comments?** All but those with a digit next. So `#ABC-12 Fix
@@ -22,8 +10,6 @@
   plan avoids just the time that was meant for work.
 - **Do reviewers work on a company holiday?** They do here, since an all-day event may be only your own
   leave. A review can be shown as done on a day when nobody is in.
-- **Does anyone work through a change of daylight saving time?** It isn't allowed for, so hours from 00:00
-  to 04:00 count as four on the night that has three.
 - **Is a shorter list of meetings to skip worth a longer wait?** The advice stops after a few seconds. In
   a very full week or month, several of the meetings that it names may not be needed.
 
@@ -38,7 +24,16 @@
 6. I'm only told to skip optional meetings, and skipping the ones named really gives me a plan.
 
 ## Other rules
-- Times are on the local wall clock, in whole minutes.
+- If no plan is found and no stretch is overloaded, the answer is "No plan found". That includes a week
+  whose gaps are all too short for a task, where it shows the stretch and the gap length that's lacking.
+- A stretch's required work includes the warm-ups that a task would pay even with the longest gaps to
+  itself. They're shown separately.
+- The plan runs to the last deadline within `--days`, however many weeks that takes.
+- A task beyond `--days` that no nearer one waits for is only listed, and never makes the week
+  impossible, however large it is.
+- The calendar is plain text. iCalendar files aren't read.
+- Times are on the local wall clock, in whole minutes, with no allowance for daylight saving. So hours
+  from 00:00 to 04:00 count as four on the night that has three.
 - A line may end in LF, CR LF or CR.
 - A task's first block has no warm-up, and warm-up doesn't count toward a block's minimum.
 - A review's wait runs during working hours, meetings and all-day events included, and takes none of
