@@ -197,6 +197,13 @@ test "a comment doesn't hide the meetings after it, when lines end in a bare CR"
   })
 }
 
+test "a task named for a ticket such as #ABC-12 is refused, and doesn't vanish" with scenarios {
+  with_tool(() => {
+    expect focus(["Docs | 1h | due 2027-01-11", "#ABC-12 Fix login | 2h | due 2027-01-11"])
+      == refused("tasks:2: put a space after the # for a comment, or else remove the #")
+  })
+}
+
 test "a name can't send codes to the terminal" with scenarios {
   with_tool(() => {
     result = focus(["a\u{1b}[2J | {each("1h", "99h", "bad\u{1b}")} | due 2027-01-11"])
