@@ -56,3 +56,18 @@ test "each record is read, with its line, however the lines end" (lines: List<(B
 
   expect parse(text) == expected
 }
+
+test "a line with fields is only dropped if white space or # follows its #" {
+  next = each(List.filled_by(128, code => Char(u8(code))) + "é٣\u{a0}\u{feff}".char_list())
+  if next is '\n' | '\r' { return }
+  text = "# note\n{each("", " \t")}#{next}{each("a | b", "|")}"
+  if next.is_space() or next == '#' {
+    expect parse(text) == []
+  } else if next is '0'..='9' {
+    expect parse(text).map(record => record.line) == [2]
+  } else {
+    expect parse(text) fails LineError { line: 2, .. }
+  }
+}
+
+expect parse(each("#", "#note", "#hours mon 09:00-10:00")) == []
