@@ -3,9 +3,6 @@
 ## Open questions about the spec
 - **Should a chore that focus work waits for jump the queue?** It doesn't, unless a deadline needs it.
   So other chores can take the only long gap, and the focus work is split over shorter ones later.
-- **Which lines that begin with `#` are comments?** All but those with a digit next. So `#ABC-12 Fix
-  login | 2h | ...` is dropped without a word, and `#1:1 with Sam | ...` stays in the calendar. Asking
-  for a space after the `#` would be one plain rule, but would bring back lines commented out without one.
 - **Should `hours | mon-fri 10:00-18:00` be refused?** With the `|`, it's a meeting named "hours", so the
   plan avoids just the time that was meant for work.
 - **Do reviewers work on a company holiday?** They do here, since an all-day event may be only your own

@@ -45,8 +45,11 @@ although no stretch is overloaded, and 4 if the output couldn't be written.
 
 ## The task file
 Each line is `NAME | ESTIMATE | due DATE`, and then any of the other fields. A length is written as
-`45m`, `2h`, `1h30m` or `1.5h`. In both files, a line that begins with `#` is a comment, unless a digit
-comes next, as in `#412 Fix login`.
+`45m`, `2h`, `1h30m` or `1.5h`.
+
+In both files, only `#` with a space after it is sure to make a line a comment. With a digit next, it
+begins a name, as in `#412 Fix login`. Otherwise a line that has a `|` is refused, as
+`#ABC-12 Fix login | ...` is, unless it begins with `##`.
 
 | Field | Meaning |
 |-|-|

@@ -8,7 +8,15 @@ pub fn parse(text: Str) -> List<Record> {
   var records = List<Record>()
   plain = text.trim_prefix("\u{feff}").replace("\r\n", "\n").replace("\r", "\n")
   for index, line in plain.lines() {
-    if line.is_blank() or is_comment(line.trim()) { continue }
+    match kind_of(line.trim()) {
+      :record => {}
+      :blank | :comment => continue
+      :unclear => fail LineError {
+        line: index + 1,
+        message: "put a space after the # for a comment, or else remove the #",
+      }
+    }
+
     parts = line.split('|').map(part => part.words().list().join(" "))
     if parts[0].is_empty() {
       fail LineError { line: index + 1, message: "the name is missing" }
@@ -21,8 +29,18 @@ pub fn parse(text: Str) -> List<Record> {
   records
 }
 
-// A name may begin with an issue's number, as in "#412 Fix login".
-fn is_comment(line: Str) -> Bool { line.starts_with("#") and line.get(1) is not some('0'..='9') }
+// An unclear line, such as "#ABC-12 Fix | 2h", may be a record or one that was commented out.
+type LineKind = blank | comment | record | unclear
+
+fn kind_of(line: Str) -> LineKind {
+  if line.is_blank() { return :blank }
+  rest = line.strip_prefix("#") else return :record
+  match rest.chars.first() {
+    some('0'..='9') => :record  // A name may begin with an issue's number, as in "#412 Fix login".
+    some(next) if line.has('|') and not next.is_space() and next != '#' => :unclear
+    else => :comment
+  }
+}
 
 pub fn Record.error(self, message: Str) -> LineError { LineError { line: @line, message } }
 
@@ -33,7 +51,7 @@ pub fn keyword(field: Str) -> (Str, Str) {
 }
 
 test "blank lines, comments and extra spaces are skipped" {
-  expect parse("\u{feff}# note\r\n\r\n#off | 1h\n #12  Fix\tit | 1h || due x |\n")
+  expect parse("\u{feff}# note\r\n\r\n# off | 1h\n #12  Fix\tit | 1h || due x |\n")
     == [Record { line: 4, name: "#12 Fix it", fields: ["1h", "due x"] }]
 }
 
