@@ -204,6 +204,35 @@ test "a task named for a ticket such as #ABC-12 is refused, and doesn't vanish" 
   })
 }
 
+test "a no-break space or a byte-order mark doesn't bring a comment back to life" with scenarios {
+  with_tool(() => {
+    write_file(
+      "calendar",
+      """
+        Office hours | mon-fri 10:00-10:15
+        \u{feff}# Retro | mon 09:00-10:00
+        \u{feff}hours mon-fri 08:30-17:00
+        """,
+    )
+    result = focus([
+      "#412 Fix login | 1h | due 2027-01-11",
+      "\u{a0}# Old | 1h | due 2027-01-08",
+      "#note",
+      "## Name | estimate | due",
+    ])
+    expect result.exit_code == 0
+    expect result.stdout == """
+      Mon 2027-01-11
+        08:30-09:30  #412 Fix login  1h, done
+        10:00-10:15  (Office hours)
+
+      Task            Work  Warm-up  Review  Done                  Due
+      #412 Fix login  1h    -        -       Mon 2027-01-11 09:30  Mon 2027-01-11
+
+      """
+  })
+}
+
 test "a name can't send codes to the terminal" with scenarios {
   with_tool(() => {
     result = focus(["a\u{1b}[2J | {each("1h", "99h", "bad\u{1b}")} | due 2027-01-11"])
