@@ -89,3 +89,24 @@ test "a line with fields is only dropped if white space or # follows its #" {
 }
 
 expect parse(each("#", "#note", "#hours mon 09:00-10:00")) == []
+
+table Indent            | text: Str {
+  space                 | " "
+  tab                   | "\t"
+  no_break_space        | "\u{a0}"
+  byte_order_mark       | "\u{feff}"
+  narrow_no_break_space | "\u{202f}"
+  wide_space            | "\u{3000}"
+  zero_width_space      | "\u{200b}"
+}
+
+fn reading_of(text: Str) -> Text {
+  "{parse(text)}" catch e { "{e.line}: {e.message}" }
+}
+
+test "no white space at its start changes how a line is read" (indent: List<Indent>) {
+  above = each("", "a | b\n")
+  line = each("", "# a | b", "#note", "#1 a | b", "#a | b", "a | b", "| b", "hours mon")
+  expect reading_of("{above}{indent.map(blank => blank.text).join("")}{line}")
+    == reading_of("{above}{line}")
+}
