@@ -31,7 +31,8 @@
 - The calendar is plain text. iCalendar files aren't read.
 - Times are on the local wall clock, in whole minutes, with no allowance for daylight saving. So hours
   from 00:00 to 04:00 count as four on the night that has three.
-- A line may end in LF, CR LF or CR.
+- A line may end in LF, CR LF or CR. Any white space at its start is ignored, including no-break and
+  zero-width spaces and byte-order marks.
 - A task's first block has no warm-up, and warm-up doesn't count toward a block's minimum.
 - A review's wait runs during working hours, meetings and all-day events included, and takes none of
   your time.

@@ -1,4 +1,5 @@
 // What the task file and the calendar share: a record on each line, with | between its fields.
+import unicode
 
 pub data Record { line: Int, name: Text, fields: List<Text> }
 
@@ -6,9 +7,10 @@ pub data LineError { line: Int, message: Text }
 
 pub fn parse(text: Str) -> List<Record> {
   var records = List<Record>()
-  plain = text.trim_prefix("\u{feff}").replace("\r\n", "\n").replace("\r", "\n")
-  for index, line in plain.lines() {
-    match kind_of(line.trim()) {
+  plain = text.replace("\r\n", "\n").replace("\r", "\n")
+  for index, indented in plain.lines() {
+    line = without_indent(indented)
+    match kind_of(line) {
       :record => {}
       :blank | :comment => continue
       :unclear => fail LineError {
@@ -28,6 +30,9 @@ pub fn parse(text: Str) -> List<Record> {
 
   records
 }
+
+// Unlike `trim_start`, this knows no-break spaces, byte-order marks and Unicode's other blanks.
+fn without_indent(line: Str) -> Str { unicode.split_prefix_where(line, c => "{c}".is_blank()).1 }
 
 // An unclear line, such as "#ABC-12 Fix | 2h", may be a record or one that was commented out.
 type LineKind = blank | comment | record | unclear
