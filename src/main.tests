@@ -233,6 +233,16 @@ test "a no-break space or a byte-order mark doesn't bring a comment back to life
   })
 }
 
+test "working hours with a | in them are refused, and don't become a meeting" with scenarios {
+  with_tool(() => {
+    write_file("calendar", "Standup | mon-fri 10:00-10:15\nHours | mon-fri 10:00-18:00")
+    expect focus(["Docs | 1h | due 2027-01-11"]) == refused(
+      `calendar:2: a meeting can't be named "Hours". For working hours, leave out the |, `
+        + "as in hours mon-fri 10:00-18:00"
+    )
+  })
+}
+
 test "a name can't send codes to the terminal" with scenarios {
   with_tool(() => {
     result = focus(["a\u{1b}[2J | {each("1h", "99h", "bad\u{1b}")} | due 2027-01-11"])
