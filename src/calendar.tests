@@ -60,3 +60,24 @@ test "mistakes are reported" {
     == `"23:00-1:00" has to end after it starts, on the same day`
   expect error_in("a | mon | maybe") == `expected optional or except DATE, not "maybe"`
 }
+
+test "an hours line is read as hours or refused, whatever its case and bars" (capitals: [Bool; 5]) {
+  var line = ""
+  for i, is_capital in capitals {
+    line.add((if is_capital { "HOURS" } else { "hours" })[i..i + 1])
+  }
+
+  for word in [each("mon", "mon-fri", "2027-01-11"), "10:00-12:00", each("", "11:00-12:00")] {
+    line.add("{each(" ", "|", " | ")}{word}")
+  }
+
+  if error_in(line) == "no error" {
+    expect meetings(line) == []
+    expect hours("hours sun 9:00-10:00\n{line}", "2027-01-11", "2027-01-11") == ["Mon 10:00-12:00"]
+  }
+}
+
+test "a meeting may have the word hours in a longer name" {
+  name = each("Office hours", "Hours review")
+  expect meetings("{name} | mon 10:00-11:00") == ["Mon 10:00-11:00 {name}"]
+}
