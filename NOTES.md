@@ -3,8 +3,6 @@
 ## Open questions about the spec
 - **Should a chore that focus work waits for jump the queue?** It doesn't, unless a deadline needs it.
   So other chores can take the only long gap, and the focus work is split over shorter ones later.
-- **Should `hours | mon-fri 10:00-18:00` be refused?** With the `|`, it's a meeting named "hours", so the
-  plan avoids just the time that was meant for work.
 - **Do reviewers work on a company holiday?** They do here, since an all-day event may be only your own
   leave. A review can be shown as done on a day when nobody is in.
 - **Is a shorter list of meetings to skip worth a longer wait?** The advice stops after a few seconds. In

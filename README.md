@@ -71,6 +71,7 @@ begins a name, as in `#412 Fix login`. Otherwise a line that has a `|` is refuse
 
 A meeting on weekdays repeats every week, and one with no times takes the whole day. `hours` lines add
 up, and may name a date too. If none names a weekday, you work from 09:00 to 17:00, Monday to Friday.
+They take no `|`, and a meeting that's named just `hours`, in any letter case, is refused.
 
 ## What's proved, checked and tested
 The proofs start from the tasks, working hours and meetings as they were read and laid out, and end at

@@ -49,6 +49,13 @@ fn parse_hours(record: Record) -> List<Slot> {
 }
 
 fn parse_event(record: Record) -> Event {
+  if record.name.equals_no_case_ascii("hours") {
+    fail record.error(
+      "a meeting can't be named \"{record.name}\". For working hours, leave out the |, "
+        + "as in hours mon-fri 10:00-18:00"
+    )
+  }
+
   (days_text, clock_text) = record.fields[0].cut(' ')
   days = parse_days(record, days_text)
   whole_day = Span { start: 0, end: minutes_per_day }
