@@ -3,8 +3,6 @@
 ## Open questions about the spec
 - **Should a chore that focus work waits for jump the queue?** It doesn't, unless a deadline needs it.
   So other chores can take the only long gap, and the focus work is split over shorter ones later.
-- **Do reviewers work on a company holiday?** They do here, since an all-day event may be only your own
-  leave. A review can be shown as done on a day when nobody is in.
 - **Is a shorter list of meetings to skip worth a longer wait?** The advice stops after a few seconds. In
   a very full week or month, several of the meetings that it names may not be needed.
 
@@ -17,6 +15,7 @@
 5. My week is called impossible only with a stretch whose required work exceeds its free time, and never
    when a plan exists.
 6. I'm only told to skip optional meetings, and skipping the ones named really gives me a plan.
+7. No work is booked, and no review advances, while the office is closed.
 
 ## Other rules
 - If no plan is found and no stretch is overloaded, the answer is "No plan found". That includes a week
@@ -32,8 +31,9 @@
 - A line may end in LF, CR LF or CR. Any white space at its start is ignored, including no-break and
   zero-width spaces and byte-order marks.
 - A task's first block has no warm-up, and warm-up doesn't count toward a block's minimum.
-- A review's wait runs during working hours, meetings and all-day events included, and takes none of
-  your time.
+- A review's wait runs during working hours, and takes none of your time. It runs through meetings and
+  all-day events, unless they're `closed`.
+- The agenda shows only days with work in them, so a day that's wholly closed isn't in it.
 - Focus work goes ahead of anything that can still meet its deadline. In a tight week, that preference
   gives way to finding a plan at all.
 - Otherwise the most urgent task goes first, and among equals the largest that fits without a split.

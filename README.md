@@ -68,10 +68,14 @@ begins a name, as in `#412 Fix login`. Otherwise a line that has a `|` is refuse
     Tech talk | tue,thu 15:00-16:30 | optional
     Interview | 2027-01-12 11:00-12:00
     Vacation  | 2027-02-01..2027-02-05
+    Holiday   | 2027-01-18 | closed
 
 A meeting on weekdays repeats every week, and one with no times takes the whole day. `hours` lines add
 up, and may name a date too. If none names a weekday, you work from 09:00 to 17:00, Monday to Friday.
 They take no `|`, and a meeting that's named just `hours`, in any letter case, is refused.
+
+Reviews run through your meetings and your own leave. Mark a meeting `closed` if nobody is in: its time
+isn't working hours, whatever the `hours` lines say, so no review runs in it. It can't also be `optional`.
 
 ## What's proved, checked and tested
 The proofs start from the tasks, working hours and meetings as they were read and laid out, and end at

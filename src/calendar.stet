@@ -2,6 +2,7 @@
 //
 //     hours mon-fri 09:00-12:00 13:00-17:00
 //     Standup | mon-fri 09:30-09:45 | optional | except 2027-01-12
+//     Holiday | 2027-01-18 | closed
 import time { Date }
 import ./notation { day_of, minutes_per_day }
 import ./records { Record }
@@ -14,7 +15,8 @@ type Days = weekly(List<Int>) | dated(first: Int, last: Int)
 // The same time on the clock, on each of some days.
 data Slot { days: Days, clock: Span, except: Set<Int> = Set() }
 
-data Event { name: Text, slot: Slot, is_optional: Bool }
+// While the office is closed, nobody works, so reviews stop too.
+data Event { name: Text, slot: Slot, is_optional: Bool, is_closed: Bool }
 
 pub type Calendar { hours: List<Slot>, events: List<Event> }
 
@@ -60,17 +62,22 @@ fn parse_event(record: Record) -> Event {
   days = parse_days(record, days_text)
   whole_day = Span { start: 0, end: minutes_per_day }
   clock = if clock_text is some(text) { parse_clock_span(record, text) } else { whole_day }
-  var except = Set<Int>(), is_optional = false
+  var except = Set<Int>(), is_optional = false, is_closed = false
   for field in record.fields[1..] {
     match records.keyword(field) {
       ("optional", "") => is_optional = true
+      ("closed", "") => is_closed = true
       ("except", dates) if not dates.is_empty() =>
         except.extend(dates.words().map(date => parse_day(record, date)))
-      else => fail record.error("expected optional or except DATE, not \"{field}\"")
+      else => fail record.error("expected closed, optional or except DATE, not \"{field}\"")
     }
   }
 
-  Event { name: record.name, slot: Slot { days, clock, except }, is_optional }
+  if is_closed and is_optional {
+    fail record.error("a meeting can't be both closed and optional")
+  }
+
+  Event { name: record.name, slot: Slot { days, clock, except }, is_optional, is_closed }
 }
 
 // Reads mon, mon-fri, mon,wed-fri, 2027-01-11 or 2027-01-11..2027-01-15.
@@ -112,13 +119,14 @@ fn parse_clock_span(record: Record, text: Str) -> Span {
   Span { start, end }
 }
 
-// The working hours that are inside `period`, in order and apart.
+// The working hours that are inside `period`, in order and apart. Closed time isn't among them.
 pub fn Calendar.hours_in(self, period: Span) -> List<Span> {
   whole = @hours.flat_map(slot => slot.spans_in(period))
-  spans.merged(whole.map(span => Span {
-    start: max(span.start, period.start),
-    end: min(span.end, period.end),
-  }))
+  inside =
+    whole.map(span => Span { start: max(span.start, period.start), end: min(span.end, period.end) })
+
+  closed = @events.filter(event => event.is_closed).flat_map(event => event.slot.spans_in(period))
+  spans.without(inside, closed)
 }
 
 // The meetings that overlap `period`, in order of their starts.

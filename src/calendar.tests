@@ -49,6 +49,13 @@ test "a meeting with no times takes the whole day" {
     == ["Mon 00:00-24:00 Away", "Tue 00:00-24:00 Away"]
 }
 
+test "closed time isn't working hours, even if they're given for that date" {
+  text = "Party | mon 12:00-19:00 | closed\nhours 2027-01-11 18:00-20:00\nLeave | 2027-01-12"
+  expect hours(text, "2027-01-11", "2027-01-12")
+    == ["Mon 09:00-12:00", "Mon 19:00-20:00", "Tue 09:00-17:00"]
+  expect meetings(text) == ["Mon 12:00-19:00 Party", "Tue 00:00-24:00 Leave"]
+}
+
 test "mistakes are reported" {
   expect error_in(each("Standup mon 09:00-10:00", "hours mon")).starts_with("expected NAME | DAYS")
   expect error_in("a | monday 9:00-10:00")
@@ -58,7 +65,9 @@ test "mistakes are reported" {
   expect error_in("a | mon 9:00") == `expected times such as 09:30-10:00, not "9:00"`
   expect error_in("a | mon 23:00-1:00")
     == `"23:00-1:00" has to end after it starts, on the same day`
-  expect error_in("a | mon | maybe") == `expected optional or except DATE, not "maybe"`
+  expect error_in("a | mon | maybe") == `expected closed, optional or except DATE, not "maybe"`
+  expect error_in("a | mon | {each("closed | optional", "optional | closed")}")
+    == "a meeting can't be both closed and optional"
 }
 
 test "an hours line is read as hours or refused, whatever its case and bars" (capitals: [Bool; 5]) {

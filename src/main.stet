@@ -22,6 +22,7 @@ import ./validity
 // CALENDAR has your working hours, and a line for each meeting:
 //   hours mon-fri 09:00-12:00 13:00-17:00
 //   Standup | mon-fri 09:30-09:45 | optional | except 2027-01-12
+//   Holiday | 2027-01-18 | closed
 data Options {
   tasks: cli.File,
   calendar: cli.File,

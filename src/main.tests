@@ -150,6 +150,30 @@ test "a long task gets the week's only long gap, though many chores are due befo
   })
 }
 
+test "a review stops while the office is closed, and runs through my own leave" with scenarios {
+  with_tool(() => {
+    write_file(
+      "calendar",
+      """
+        Early close | mon,thu 16:00-17:00 | closed | except 2027-01-14
+        Holiday | 2027-01-12 | closed
+        Day off | 2027-01-13
+        """,
+    )
+    result = focus(["Fix | 6h | due 2027-01-15 | review 12h"])
+    expect result.exit_code == 0
+    expect result.stdout == """
+      Mon 2027-01-11
+        09:00-15:00  Fix            6h, send for review
+        16:00-17:00  (Early close)
+
+      Task  Work  Warm-up  Review  Done                  Due
+      Fix   6h    -        12h     Thu 2027-01-14 12:00  Fri 2027-01-15
+
+      """
+  })
+}
+
 test "the options set the warm-up and how far to look" with scenarios {
   with_tool(() => {
     expect focus(["a | 2h | due 2027-01-11"], "--warm-up 25m").stdout
@@ -187,6 +211,8 @@ test "bad input is refused with 2" with scenarios {
       == refused("--from should look like 2027-01-11 or 2027-01-11T13:00")
     write_file("calendar", "a | mon 9:00")
     expect focus([]) == refused(`calendar:1: expected times such as 09:30-10:00, not "9:00"`)
+    write_file("calendar", "Holiday | 2027-01-12 | optional | closed")
+    expect focus([]) == refused("calendar:1: a meeting can't be both closed and optional")
   })
 }
 
@@ -372,6 +398,7 @@ const every_calendar_field = """
   hours mon,tue-wed 09:00-12:00 13:00-17:00
   c | mon-fri 09:30-11:45 | optional | except 2027-01-12
   d | 2027-01-14..2027-01-15
+  e | wed 16:00-17:00 | closed
   """
 
 // Changes one byte of a valid input, or cuts the input short there.

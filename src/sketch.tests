@@ -22,7 +22,13 @@ pub type Days = weekly(List<(Int, Int)>) | dated(first: Int, last: Int)
 
 pub data Slot { days: Days, start: Int, end: Int }
 
-pub data Event { name: Text, slot: Slot, is_optional: Bool = false, except: List<Int> = [] }
+pub data Event {
+  name: Text,
+  slot: Slot,
+  is_optional: Bool = false,
+  is_closed: Bool = false,
+  except: List<Int> = [],
+}
 
 pub data Sketch {
   jobs: List<Job>,
@@ -42,7 +48,7 @@ pub fn draw(seed: Int) -> Sketch {
   first_day = if rng.below(4) == 0 { rng.below(7) } else { 0 }
   var jobs = List.filled_by(rng.between(1, 5), i => draw_job(edit rng, i, first_day))
   rng.shuffle(edit jobs)
-  Sketch {
+  var drawn = Sketch {
     jobs,
     events: List.filled_by(rng.below(6), i => draw_event(edit rng, i, first_day)),
     hours: draw_hours(edit rng, first_day),
@@ -50,6 +56,12 @@ pub fn draw(seed: Int) -> Sketch {
     warm_up: if rng.below(3) == 0 { 15 * rng.below(3) } else { none },
     days: if rng.below(4) == 0 { rng.between(1, 5) } else { none },
   }
+
+  for edit event in drawn.events {
+    event.is_closed = not event.is_optional and rng.below(3) == 0
+  }
+
+  drawn
 }
 
 fn draw_job(edit rng: random.Rng, i: Int, first_day: Int) -> Job {
@@ -163,6 +175,7 @@ pub fn Sketch.calendar(self) -> Text {
   for event in @events {
     text.add("{event.name} | {event.slot.text()}")
     if event.is_optional { text.add(" | optional") }
+    if event.is_closed { text.add(" | closed") }
     if not event.except.is_empty() { text.add(" | except {event.except.map(date).join(" ")}") }
     text.add("\n")
   }
@@ -232,6 +245,10 @@ pub fn Sketch.minutes(self) -> Minutes {
   }
 
   for slot in hours { mark(edit working, slot, [], true) }
+  for event in @events {
+    if event.is_closed { mark(edit working, event.slot, event.except, false) }
+  }
+
   working[..@start].fill(false)
   var free = copy working
   for event in @events { mark(edit free, event.slot, event.except, false) }
