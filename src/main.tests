@@ -150,6 +150,35 @@ test "a long task gets the week's only long gap, though many chores are due befo
   })
 }
 
+test "a chore that focus work waits for doesn't cost it the long gap" with scenarios {
+  with_tool(() => {
+    write_file("calendar", "hours mon 09:00-12:30\nhours tue-wed 09:00-10:45 11:00-12:45")
+    result = focus([
+      "Get access | 30m | due 2027-01-13",
+      "Design | 3h | due 2027-01-13 | focus | after Get access",
+      "Expenses | 1h30m | due 2027-01-12 12:00",
+      "Triage | 1h30m | due 2027-01-12",
+    ])
+    expect result.exit_code == 0
+    expect result.stdout == """
+      Mon 2027-01-11
+        09:00-09:30  Get access  30m, done
+        09:30-12:30  Design      3h of focus, done
+
+      Tue 2027-01-12
+        09:00-10:30  Expenses    1h30m, done
+        11:00-12:30  Triage      1h30m, done
+
+      Task        Work   Warm-up  Review  Done                  Due
+      Get access  30m    -        -       Mon 2027-01-11 09:30  Wed 2027-01-13
+      Design      3h     -        -       Mon 2027-01-11 12:30  Wed 2027-01-13
+      Expenses    1h30m  -        -       Tue 2027-01-12 10:30  Tue 2027-01-12 12:00
+      Triage      1h30m  -        -       Tue 2027-01-12 12:30  Tue 2027-01-12
+
+      """
+  })
+}
+
 test "a review stops while the office is closed, and runs through my own leave" with scenarios {
   with_tool(() => {
     write_file(
