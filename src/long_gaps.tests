@@ -70,15 +70,18 @@ fn focus_time(given: Week, blocks: [Block]) -> List<Span> {
     .map(block => Span { start: block.start, end: block.end() })
 }
 
-test "a chore that can wait never takes time that waiting focus work could use" (seed: u32) {
-  given = roomy_week(seed)
+// Checks that in a roomy week, no other task takes time that a favored one is ready for and could
+// use.
+fn check_goes_first(given: Week, is_favored: fn(Int) -> Bool) {
   blocks = plan_for(given) else panic("a roomy week has a plan")
-  held = focus_time(given, blocks).map(span => Meeting { name: "focus", span })
+  held = blocks
+    .filter(block => is_favored(block.task))
+    .map(block => Meeting { name: "held", span: Span { start: block.start, end: block.end() } })
   open = Week { ..given, meetings: given.meetings + held }.gaps()
   for i, task in given.tasks {
-    if not task.needs_focus { continue }
+    if not is_favored(i) { continue }
     ready = ready_at(given, blocks, task)
-    for chore in blocks.filter(block => not given.tasks[block.task].needs_focus) {
+    for chore in blocks.filter(block => not is_favored(block.task)) {
       start = max(chore.start, ready)
       gap = open.first_where(span => span.end > chore.start) else panic("a chore is in a gap")
       if start < chore.end() and shortest_next(given, blocks, i, start) is some(length) {
@@ -86,6 +89,25 @@ test "a chore that can wait never takes time that waiting focus work could use" 
       }
     }
   }
+}
+
+test "a chore that can wait never takes time that waiting focus work could use" (seed: u32) {
+  given = roomy_week(seed)
+  check_goes_first(given, i => given.tasks[i].needs_focus)
+}
+
+// Whether the task is focus work, or some focus work waits for it.
+fn leads_to_focus(tasks: [Task], i: Int) -> Bool {
+  for later, task in tasks {
+    if task.after.has(i) and leads_to_focus(tasks, later) { return true }
+  }
+
+  tasks[i].needs_focus
+}
+
+test "a chore that can wait never holds up one that focus work waits for" (seed: u32) {
+  given = roomy_week(seed)
+  check_goes_first(given, i => leads_to_focus(given.tasks, i))
 }
 
 // Whether focus work gets the very time that it would get with no chores. It's none if the chores
