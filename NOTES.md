@@ -1,8 +1,6 @@
 # Notes
 
 ## Open questions about the spec
-- **Should a chore that focus work waits for jump the queue?** It doesn't, unless a deadline needs it.
-  So other chores can take the only long gap, and the focus work is split over shorter ones later.
 - **Is a shorter list of meetings to skip worth a longer wait?** The advice stops after a few seconds. In
   a very full week or month, several of the meetings that it names may not be needed.
 
@@ -36,6 +34,9 @@
 - The agenda shows only days with work in them, so a day that's wholly closed isn't in it.
 - Focus work goes ahead of anything that can still meet its deadline. In a tight week, that preference
   gives way to finding a plan at all.
+- A task that focus work waits for, directly or through others, goes ahead of other ordinary tasks in
+  the same way. It keeps its own minimum, isn't shown as focus, and yields to focus work that's ready.
+  Focus work that's only listed, being beyond `--days`, doesn't count for this.
 - Otherwise the most urgent task goes first, and among equals the largest that fits without a split.
 - A block may stop short of its gap's end, to leave a rest that the later gaps can hold in blocks of
   at least the minimum.

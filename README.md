@@ -55,7 +55,7 @@ begins a name, as in `#412 Fix login`. Otherwise a line that has a `|` is refuse
 |-|-|
 | `due 2027-01-12 12:00` | The deadline. Without a time, it's the end of that day. |
 | `from 2027-01-11 13:00` | Don't start before this. Without a time, it's the start of that day. |
-| `focus` | The task needs concentration, so it gets first call on the long gaps. |
+| `focus` | The task needs concentration, so it gets first call on the long gaps. The tasks that it waits for go next. |
 | `min 1h` | The least work in one block. The default is 30m, or 1h30m with `focus`, or the estimate if that's less. |
 | `warm-up 20m` | The cost of resuming this task. |
 | `review 4h` | The working hours to wait after its last block. The wait has to end by the deadline. |
@@ -114,8 +114,9 @@ checks can't be skipped, and that the first accepts exactly the plans that keep 
 - That the list of meetings to skip is short. In tiny weeks, each one on it is needed. In very full ones,
   it can name several more than you need.
 - The preference for long gaps. In drawn weeks with time to spare, other work never takes time that
-  waiting focus work could use. In sample weeks up to 70% full, focus work gets the same time as it would
-  alone, if the rest fits around that. In fuller weeks and in months, that sometimes gives way.
+  waiting focus work could use, and no ordinary task holds up one that focus work waits for. In sample
+  weeks up to 70% full, focus work gets the same time as it would alone, if the rest fits around that. In
+  fuller weeks and in months, that sometimes gives way.
 - That the search finds a plan. On thousands of tiny weeks it agrees with trying everything, and it plans
   sample weeks and months that are 95% full, and ones under 75% full with few gaps that suit their long
   tasks. It can miss a plan that uses almost every minute, or rarely one with room to spare but an awkward

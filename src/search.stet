@@ -7,13 +7,14 @@ import ./choices
 import ./draft { Draft }
 import ./spans { Span }
 import ./stages { Stage }
-import ./week { Block, Week }
+import ./week { Block, Task, Week }
 
 // `hardest` is the task whose deadline stopped the search most often.
 pub type Outcome = found(List<Block>) | not_found(hardest: Int)
 
 type Search {
   draft: Draft,
+  is_groundwork: List<Bool>,
   effort_left: Int,
   // How many dead ends each task has caused.
   blame: List<Int>,
@@ -24,9 +25,23 @@ data Fork { room: Span, block_count: Int, blocks: List<Block>, next: Int = 0 }
 
 type Ending = complete | exhausted | gave_up
 
-// How many minutes of free time a focus task may jump the queue by, in the first few attempts. The
-// first puts focus work ahead of everything that can wait, which gives it the long gaps.
-const focus_leads: [Int; 4] = [Int.max_value(), 960, 240, 0]
+// How many minutes of free time a task may jump the queue by. Groundwork is an ordinary task that
+// focus work waits for, directly or through others.
+data Leads { focus: Int = 0, groundwork: Int = 0 }
+
+// These are for the first few attempts. The first puts focus work ahead of everything that can
+// wait, which gives it the long gaps, and its groundwork next.
+const leads_in_order = [
+  Leads { focus: Int.max_value(), groundwork: Int.max_value() / 2 },
+  Leads { focus: Int.max_value(), groundwork: 960 },
+  Leads { focus: Int.max_value(), groundwork: 240 },
+  Leads { focus: Int.max_value() },
+  Leads { focus: 960, groundwork: 960 },
+  Leads { focus: 960 },
+  Leads { focus: 240, groundwork: 240 },
+  Leads { focus: 240 },
+  Leads {},
+]
 
 // An attempt that keeps backing up probably went wrong early on, so it's better to start again.
 const dead_ends_per_attempt = 100
@@ -49,6 +64,7 @@ fn fork_effort(draft: Draft, blocks: [Block]) -> Int { 100 + 8 * draft.tasks.siz
 pub fn find_plan(week: Week, edit effort: Int) -> Outcome {
   var search = Search {
     draft: Draft(week),
+    is_groundwork: groundwork(week.tasks),
     effort_left: effort - setup_effort(week),
     blame: List.filled(week.tasks.size, 0),
   }
@@ -64,17 +80,29 @@ pub fn find_plan(week: Week, edit effort: Int) -> Outcome {
   outcome
 }
 
+// Whether each task is groundwork.
+fn groundwork(tasks: [Task]) -> List<Bool> {
+  var is_groundwork = List.filled(tasks.size, false)
+  for i, task in reverse tasks {
+    if not (task.needs_focus or is_groundwork[i]) { continue }
+    for earlier in task.after { is_groundwork[earlier] = not tasks[earlier].needs_focus }
+  }
+
+  is_groundwork
+}
+
 fn Search.hardest(self) -> Int {
   @blame.find_max_by(count => count) else panic("no tasks need no blocks")
 }
 
 fn Search.try_in_order(edit self) -> Ending {
-  for lead in focus_leads {
-    if @attempt(@ranks(lead), none, dead_ends_per_attempt) is :complete { return :complete }
+  for leads in leads_in_order {
+    if leads.groundwork > 0 and not @is_groundwork.has(true) { continue }
+    if @attempt(@ranks(leads), none, dead_ends_per_attempt) is :complete { return :complete }
   }
 
   // This settles a week either way, but only if it's so small that no shortlist leaves a task out.
-  ending = @attempt(@ranks(0), @length_step(), 20 * dead_ends_per_attempt)
+  ending = @attempt(@ranks(Leads {}), @length_step(), 20 * dead_ends_per_attempt)
   is_small = @draft.tasks.size <= choices.shortlist_size
   if ending is :exhausted and not is_small { :gave_up } else { ending }
 }
@@ -83,7 +111,7 @@ fn Search.try_at_random(edit self) -> Outcome {
   var rng = random.new(1)
   while @effort_left > 0 {
     spread = 30 << rng.below(10)  // It can swap tasks that are due weeks apart.
-    ranks = @ranks(rng.below(spread)).map(rank => rank + rng.below(spread))
+    ranks = @ranks(Leads { focus: rng.below(spread) }).map(rank => rank + rng.below(spread))
     step = if rng.below(2) == 0 { some(@length_step()) } else { none }
     if @attempt(ranks, step, dead_ends_per_attempt) is :complete { return :found(@draft.blocks) }
   }
@@ -129,11 +157,27 @@ fn plan_stage(stage: Stage, allowed: Int, edit effort: Int) -> Outcome {
 }
 
 // Ranks each task by the free time before its deadline.
-fn Search.ranks(self, focus_lead: Int) -> List<Int> {
-  List.filled_by(@draft.tasks.size, i => {
-    free = @draft.clocks.free.minutes_before(@draft.windows[i].end)
-    if @draft.tasks[i].needs_focus { free - focus_lead } else { free }
-  })
+fn Search.ranks(self, leads: Leads) -> List<Int> {
+  var ranks = @draft.windows.map(window => @draft.clocks.free.minutes_before(window.end))
+  var focus_ranks = List<Int>()
+  for i, task in @draft.tasks {
+    if not task.needs_focus { continue }
+    ranks[i] -= leads.focus
+    focus_ranks.push(ranks[i])
+  }
+
+  // Groundwork's lead never takes it past focus work.
+  for i, edit rank in ranks {
+    if not @is_groundwork[i] { continue }
+    var led = rank - leads.groundwork
+    for ahead in focus_ranks {
+      if ahead <= rank { led = max(led, ahead + 1) }
+    }
+
+    rank = min(rank, led)
+  }
+
+  ranks
 }
 
 // The largest number of minutes that all of the week's times and lengths are multiples of.

@@ -36,6 +36,29 @@ test "a chore takes the long gap if its deadline needs it" {
     == [(1, 0, 0, 60), (0, 400, 0, 120)]
 }
 
+test "groundwork waits for a chore whose deadline needs the gap" {
+  tasks = [chore(30, 600), Task { ..design(90, 600), after: [0] }, chore(120, 120)]
+  expect plan([(0, 120), (400, 600)], tasks) == [(2, 0, 0, 120), (0, 400, 0, 30), (1, 430, 0, 90)]
+}
+
+test "in no attempt does groundwork's lead take it past focus work" (seed: u16) {
+  given = samples.planted_week(seed, 10, 80)
+  search = Search {
+    draft: Draft(given),
+    is_groundwork: groundwork(given.tasks),
+    effort_left: 0,
+    blame: [],
+  }
+
+  leads = each(leads_in_order)
+  (plain, led) = (search.ranks(Leads { ..leads, groundwork: 0 }), search.ranks(leads))
+  for i, task in given.tasks {
+    for other in 0..given.tasks.size {
+      if task.needs_focus and plain[i] < plain[other] { expect led[i] < led[other] }
+    }
+  }
+}
+
 test "other work goes on during a review" {
   tasks = [
     Task { ..chore(30, 300), review: 60 },
