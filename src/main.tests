@@ -87,6 +87,52 @@ test "an overload names its days, its tasks and the meetings to skip" with scena
   })
 }
 
+test "the advice names just the talk, when skipping that is enough" with scenarios {
+  set_time_limit(120s)
+  (other, free, short) = each(
+    ("Team lunch | tue,wed 12:00-13:00", "22h30m", "20m"),
+    ("Coffee chat | 2027-01-13 09:45-10:00", "22h15m", "35m"),
+  )
+  with_tool(() => {
+    write_file(
+      "calendar",
+      """
+        hours mon-fri 09:00-12:00 13:00-17:00
+        Standup | mon-fri 09:30-09:45
+        Interview | wed,thu 10:00-11:00
+        Dentist | 2027-01-14 12:30-13:30
+        Tech talk | 2027-01-11 14:00-16:00 | optional
+        {other} | optional
+        """,
+    )
+    jobs = [
+      "Design | 4h | focus",
+      "Docs | 3h",
+      "Triage | 2h",
+      "Parser | 8h | focus",
+      "Expenses | 1h30m",
+      "Tests | 4h",
+    ]
+    result = focus(jobs.map(job => "{job} | due 2027-01-14"))
+    expect result.exit_code == 1
+    expect result.stdout == """
+      Impossible: the deadlines can't all hold.
+
+      Mon 2027-01-11 to Thu 2027-01-14 needs 22h50m, and has {free} free: {short} short.
+        Design    4h                due Thu 2027-01-14
+        Docs      3h                due Thu 2027-01-14
+        Triage    2h                due Thu 2027-01-14
+        Parser    8h + 20m warm-up  due Thu 2027-01-14
+        Expenses  1h30m             due Thu 2027-01-14
+        Tests     4h                due Thu 2027-01-14
+
+      Skipping this optional meeting would free enough time:
+        Mon 2027-01-11  14:00-16:00  Tech talk
+
+      """
+  })
+}
+
 test "an overload says what cut a task's time short" with scenarios {
   with_tool(() => {
     expect focus([
