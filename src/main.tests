@@ -368,11 +368,15 @@ type Answer = plan | overload | short_gaps | no_plan
 type Advice = unneeded | skip | nothing_optional | still_overloaded | still_no_plan
 data Judged { answer: Answer, advice: Advice, stretches: List<Paragraph> = [] }
 
-// Runs the command on the sketch's files, and judges all that it prints.
-fn check_sketch(given: Sketch) -> Judged {
+fn run_sketch(given: Sketch) -> CommandResult {
   write_file("tasks", given.task_file())
   write_file("calendar", given.calendar())
-  result = run_command("tasks calendar {given.options()}")
+  run_command("tasks calendar {given.options()}")
+}
+
+// Runs the command on the sketch's files, and judges all that it prints.
+fn check_sketch(given: Sketch) -> Judged {
+  result = run_sketch(given)
   expect result.stderr == ""
   printed = printout.before_later_tasks(given, result.stdout)
   if result.exit_code == 0 {
@@ -412,7 +416,14 @@ fn check_advice(given: Sketch, printed: Paragraph) -> Advice {
     :plan => {
       which = if rows.size == 1 { "this optional meeting" } else { "these optional meetings" }
       expect heading == "Skipping {which} would free enough time:"
-      expect check_sketch(given.skipping(printout.read_skipped(given, rows))).answer is :plan
+      named = printout.read_skipped(given, rows)
+      expect check_sketch(given.skipping(named)).answer is :plan
+      for kept in named {
+        others = given.skipping(named.filter(visit => visit != kept))
+        expect others.minutes().free != given.skipping(named).minutes().free
+        expect run_sketch(others).exit_code is 1 | 3
+      }
+
       :skip
     }
     :overload => {

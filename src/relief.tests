@@ -1,4 +1,6 @@
+import random
 import ./model
+import ./samples
 import ./spans { Span }
 import ./week { Meeting, Task }
 
@@ -58,4 +60,41 @@ test "in tiny weeks, the meetings named are optional, enough, and all needed" {
   }
 
   expect relieved > 100
+}
+
+// A week that's a little too full. Some of its optional meetings are outside working hours, or
+// overlap others.
+fn crowded_week(seed: Int) -> Week {
+  var given = samples.mixed_week(seed, 5, 85), rng = random.new(seed + 1)
+  for _ in 0..6 {
+    start = 1440 * rng.below(5) + 30 * rng.between(14, 36)
+    given.meetings.push(optional(start, start + 15 * rng.between(1, 4)))
+  }
+
+  given
+}
+
+// This searches as hard as the command does.
+fn is_planned(given: Week) -> Bool {
+  var effort = planner.full_effort
+  planner.plan(given, edit effort) is :planned(_)
+}
+
+// The seeds are few, since each meeting that's needed can take a whole search.
+test "in ordinary weeks, the meetings named give a plan, and keeping any one of them gives none" {
+  set_time_limit(600s)
+  var named = 0
+  for seed in 0..12 {
+    given = crowded_week(seed)
+    if is_planned(given) { continue }
+    :enough(skip) = find(given) else continue
+    expect is_planned(given.skipping(skip.meetings))
+    for kept in skip.meetings {
+      expect not is_planned(given.skipping(skip.meetings.filter(i => i != kept)))
+    }
+
+    named += skip.meetings.size
+  }
+
+  expect named > 15
 }
