@@ -32,13 +32,13 @@ pub fn find(week: Week) -> Relief {
   rest = week.skipping(optional)
   prove every i, meeting in week.meetings { optional.has(i) == meeting.is_optional }
   all = match planner.plan(rest, edit effort) {
-    :planned(blocks) => Skip { meetings: optional, blocks }
+    :planned(blocks) => useful_part(week, Skip { meetings: optional, blocks })
     :impossible(stretches) => return :still_overloaded(stretches)
     :fragmented(_) | :not_found(_) => return :still_no_plan
   }
 
   // Keeping the short meetings tends to skip the fewest, and keeping the long ones the least time.
-  by_length = optional.sorted_by(i => week.meetings[i].span.length())
+  by_length = all.meetings.sorted_by(i => week.meetings[i].span.length())
   fewest = keep_what_fits(week, all, by_length)
   briefest = keep_what_fits(week, all, by_length.reversed())
   :enough(if cost(week, briefest) < cost(week, fewest) { briefest } else { fewest })
@@ -69,6 +69,16 @@ pub spec fn is_enough(week: Week, skip: Skip) -> Bool {
     }
 }
 
+// Takes off the meetings whose skipping adds no free minute to what the others give. That leaves
+// the same gaps, so the search finds the same plan.
+fn useful_part(week: Week, skip: Skip) -> Skip {
+  claim if is_enough(week, skip) { is_enough(week, result) }
+
+  free = week.skipping(skip.meetings).clocks().free
+  meetings = skip.meetings.filter(i => not free.within(week.meetings[i].span).is_empty())
+  Skip { ..skip, meetings }
+}
+
 // Takes meetings off the list, in this order, as long as there's still a plan. It tries a batch at
 // a time, and halves one that doesn't fit. If it runs out of effort, the list is longer than need
 // be.
@@ -81,7 +91,7 @@ fn keep_what_fits(week: Week, all: Skip, order: [Int]) -> Skip {
     meetings = best.meetings.filter(i => not kept.has(i))
     var effort = trial_effort
     if planner.plan(week.skipping(meetings), edit effort) is :planned(blocks) {
-      best = Skip { meetings, blocks }
+      best = useful_part(week, Skip { meetings, blocks })
     } else if batch.size > 1 {
       batches.push(copy batch[batch.size / 2..])
       batches.push(copy batch[..batch.size / 2])

@@ -52,7 +52,10 @@ const second_stage_effort = 2_000_000
 
 // These were measured, so that a unit of effort takes about as long in any shape of week.
 fn setup_effort(week: Week) -> Int {
-  100 * (week.tasks.size + week.meetings.size + week.hours.size)
+  // An optional meeting that takes no free time mustn't change the outcome, since the advice leaves
+  // those out without searching again.
+  required = week.meetings.count(meeting => not meeting.is_optional)
+  100 * (week.tasks.size + required + week.hours.size)
 }
 
 fn step_effort(draft: Draft) -> Int { 40 + 2 * draft.tasks.size }

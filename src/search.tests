@@ -1,7 +1,7 @@
 import ./planner
 import ./samples
 import ./validity
-import ./week { Task }
+import ./week { Meeting, Task }
 
 // Returns each block's task, start, warm-up and work.
 fn plan(gaps: [(Int, Int)], tasks: [Task]) -> List<(Int, Int, Int, Int)> {
@@ -149,4 +149,13 @@ test "a plan that's found with some effort is found with more" {
   }
 
   expect found_late > 5
+}
+
+test "optional meetings that take no free time change nothing in the search" (seed: u16) {
+  given = samples.mixed_week(seed, 5, 90)
+  hidden = given.meetings.map(meeting => Meeting { ..meeting, is_optional: true })
+  var effort = 5_000_000, effort_with_hidden = 5_000_000
+  expect find_plan(Week { ..given, meetings: hidden + given.meetings }, edit effort_with_hidden)
+    == find_plan(given, edit effort)
+  expect effort_with_hidden == effort
 }
