@@ -1,8 +1,7 @@
 # Notes
 
 ## Open questions about the spec
-- **Is a shorter list of meetings to skip worth a longer wait?** The advice stops after a few seconds. In
-  a very full week or month, several of the meetings that it names may not be needed.
+There are none.
 
 ## Rules that must always hold
 1. A planned task gets exactly the minutes that I estimated. Warm-up is extra, and is charged each time
@@ -12,7 +11,9 @@
 4. Every deadline holds, with the wait for review included, and nothing starts before what it waits for.
 5. My week is called impossible only with a stretch whose required work exceeds its free time, and never
    when a plan exists.
-6. I'm only told to skip optional meetings, and skipping the ones named really gives me a plan.
+6. I'm only told to skip optional meetings, and skipping the ones named really gives me a plan. Each is
+   needed, unless I'm told otherwise: if I keep it and skip the others, the program finds no plan. Even
+   when I'm told otherwise, skipping each adds a free minute to what the others give.
 7. No work is booked, and no review advances, while the office is closed.
 
 ## Other rules
@@ -45,7 +46,7 @@
   that has passed.
 - Names are unique, and `after` has to name a task in the file, so remove it along with a finished task.
 - An optional meeting is kept in every plan, and is only ever suggested for skipping.
-- The advice favors fewer meetings, and then fewer minutes. It's always enough, but may not be the
-  smallest set, most of all when a plan covers many months.
+- The advice favors fewer meetings, and then fewer minutes. A different and smaller set may also do.
+- The advice's ten seconds are counted in work done, and not timed, so a slower machine takes longer.
 - If several separate stretches are overloaded, each is shown. Mending them can uncover another.
 - The same files and start always give the same answer.

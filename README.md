@@ -34,6 +34,10 @@ Add `Migrate billing | 7h | due 2027-01-12` to the tasks, and it prints:
 
 To take that advice, add `| except 2027-01-12` to the talk's line in the calendar.
 
+Each meeting named is needed: if you keep one and skip the others, no plan is found. Making sure of that
+can take about ten seconds. If it isn't settled by then, which is rare for a fortnight but usual for a
+full year, the list is followed by `Some of these may not be needed.`
+
 | Option | Meaning | Default |
 |-|-|-|
 | `--from 2027-01-11T13:00` | When the plan starts. The time can be left out. | now |
@@ -111,8 +115,7 @@ checks can't be skipped, and that the first accepts exactly the plans that keep 
   numbers, and its advice is taken to see that a plan follows.
 - That an overloaded stretch is always found. So "there's enough free time" and "no stretch has more
   work than free time" are tested, on those same inputs.
-- That the list of meetings to skip is short. In tiny weeks, each one on it is needed. In very full ones,
-  it can name several more than you need.
+- That each meeting to skip is needed, or at least frees some time if that wasn't settled.
 - The preference for long gaps. In drawn weeks with time to spare, other work never takes time that
   waiting focus work could use, and no ordinary task holds up one that focus work waits for. In sample
   weeks up to 70% full, focus work gets the same time as it would alone, if the rest fits around that. In
@@ -121,4 +124,5 @@ checks can't be skipped, and that the first accepts exactly the plans that keep 
   sample weeks and months that are 95% full, and ones under 75% full with few gaps that suit their long
   tasks. It can miss a plan that uses almost every minute, or rarely one with room to spare but an awkward
   fit. It then says "No plan found", never "Impossible".
-- That it gives up in seconds. A year that's too full is answered in that time, with 4 tasks or 1,000.
+- That it gives up in about ten seconds. A year that's too full is answered in that time, with 4 tasks or
+  1,000.

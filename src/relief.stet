@@ -8,16 +8,22 @@ import ./week { Block, Week }
 pub data Skip { meetings: List<Int>, blocks: List<Block> }
 
 pub type Relief =
-  | enough(Skip)
+  // It's settled if keeping any one of the meetings gives no plan.
+  | enough(Skip, is_settled: Bool)
   | nothing_optional
   // These two say how it goes with every optional meeting skipped.
   | still_overloaded(List<Stretch>)
   | still_no_plan
 
-// Many sets of meetings may be tried, so each gets only a short search.
-const trial_effort = planner.full_effort / 250
+// With the two searches that come before it, this takes up to about ten seconds.
+const advice_effort = 16 * planner.full_effort
 
-pub fn find(week: Week) -> Relief {
+// Many sets of meetings may be tried, so at first each gets only a short search.
+const short_search = planner.full_effort / 250
+const medium_search = planner.full_effort / 16
+
+// `budget` is the effort to spend on shortening the list.
+pub fn find(week: Week, budget: Int = advice_effort) -> Relief {
   claim is_true(week, result)
 
   // You're never told that skipping is no use when some choice of meetings would give a plan.
@@ -39,15 +45,23 @@ pub fn find(week: Week) -> Relief {
 
   // Keeping the short meetings tends to skip the fewest, and keeping the long ones the least time.
   by_length = all.meetings.sorted_by(i => week.meetings[i].span.length())
-  fewest = keep_what_fits(week, all, by_length)
-  briefest = keep_what_fits(week, all, by_length.reversed())
-  :enough(if cost(week, briefest) < cost(week, fewest) { briefest } else { fewest })
+  var for_fewest = budget / 4, for_briefest = budget / 4
+  fewest = keep_in_batches(week, all, by_length, edit for_fewest)
+  briefest = keep_in_batches(week, all, by_length.reversed(), edit for_briefest)
+  var best = if cost(week, briefest) < cost(week, fewest) { briefest } else { fewest }
+
+  // Only a full search settles it, but the shorter ones find most of the needless meetings sooner.
+  var effort_left = budget / 2 + for_fewest + for_briefest
+  _ = keep_one_by_one(week, edit best, short_search, edit effort_left)
+  _ = keep_one_by_one(week, edit best, medium_search, edit effort_left)
+  is_settled = keep_one_by_one(week, edit best, planner.full_effort, edit effort_left)
+  :enough(best, is_settled)
 }
 
 // :still_no_plan only says that the search gave up.
 pub spec fn is_true(week: Week, relief: Relief) -> Bool {
   match relief {
-    :enough(skip) => is_enough(week, skip)
+    :enough(skip, _) => is_enough(week, skip)
     :nothing_optional => every meeting in week.meetings { not meeting.is_optional }
     :still_overloaded(stretches) => any rest: Week {
       has_just_required_meetings(week, rest) and overload.are_overloaded(rest, stretches)
@@ -79,29 +93,66 @@ fn useful_part(week: Week, skip: Skip) -> Skip {
   Skip { ..skip, meetings }
 }
 
-// Takes meetings off the list, in this order, as long as there's still a plan. It tries a batch at
-// a time, and halves one that doesn't fit. If it runs out of effort, the list is longer than need
-// be.
-fn keep_what_fits(week: Week, all: Skip, order: [Int]) -> Skip {
+// Takes meetings off the list, in this order, as long as a short search still finds a plan. It
+// tries a batch at a time, and halves one that doesn't fit.
+fn keep_in_batches(week: Week, all: Skip, order: [Int], edit effort_left: Int) -> Skip {
   claim if is_enough(week, all) { is_enough(week, result) }
 
-  var best = all, batches: List<List<Int>> = [copy order], effort_left = planner.full_effort
+  var best = all, batches: List<List<Int>> = [copy order]
   while effort_left > 0 and batches.pop() is some(batch) {
     kept = Set.of(batch)
     meetings = best.meetings.filter(i => not kept.has(i))
-    var effort = trial_effort
-    if planner.plan(week.skipping(meetings), edit effort) is :planned(blocks) {
-      best = useful_part(week, Skip { meetings, blocks })
+    if try_skipping(week, meetings, short_search, edit effort_left) is some(shorter) {
+      best = shorter
     } else if batch.size > 1 {
       batches.push(copy batch[batch.size / 2..])
       batches.push(copy batch[..batch.size / 2])
     }
-
-    // Looking for an overload takes a step for each pair of tasks.
-    effort_left -= trial_effort - effort + week.tasks.size * week.tasks.size + week.meetings.size
   }
 
   best
+}
+
+// Takes meetings off the list until a search with the `allowed` effort finds no plan with any one
+// of them kept. Returns false if the effort runs out first.
+fn keep_one_by_one(week: Week, edit skip: Skip, allowed: Int, edit effort_left: Int) -> Bool {
+  claim if is_enough(week, old skip) { is_enough(week, skip) }
+
+  var untried = skip.meetings.sorted_by(i => -week.meetings[i].span.length()), tried = List<Int>()
+  while untried.pop() is some(kept) {
+    if effort_left <= 0 { return false }
+    others = skip.meetings.filter(i => i != kept)
+    if try_skipping(week, others, allowed, edit effort_left) is some(shorter) {
+      skip = shorter
+
+      // The search can find a plan in less time where it missed one in more, so each is tried
+      // again.
+      untried = (tried + untried).filter(i => skip.meetings.has(i))
+      tried = []
+    } else {
+      tried.push(kept)
+    }
+  }
+
+  true
+}
+
+// Searches with the `allowed` effort, and takes all that this cost off `effort_left`.
+fn try_skipping(week: Week, meetings: [Int], allowed: Int, edit effort_left: Int) -> Skip? {
+  var effort = allowed
+  verdict = planner.plan(week.skipping(meetings), edit effort)
+  effort_left -= allowed - effort + checking_effort(week)
+  :planned(blocks) = verdict else return none
+  useful_part(week, Skip { meetings, blocks })
+}
+
+// What the planner spends outside the search, as measured. It compares each task with the calendar,
+// and for each minimum length, with each time at which a stretch could start.
+fn checking_effort(week: Week) -> Int {
+  minimums = Set.of(week.tasks.map(task => task.minimum)).size
+  starts = 1 + week.tasks.count(task => task.not_before > week.start or not task.after.is_empty())
+  (100 + 10 * week.tasks.size) * (week.tasks.size + week.meetings.size + week.hours.size)
+    + 3 * week.tasks.size * (minimums + 2) * starts
 }
 
 // Skipping fewer meetings is better, and then skipping fewer minutes.

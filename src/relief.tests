@@ -15,7 +15,7 @@ fn relief_for(estimate: Int, meetings: [Meeting], minimum: Int = 1) -> Relief {
 }
 
 fn skips(relief: Relief) -> List<Int>? {
-  if relief is :enough(skip) { skip.meetings } else { none }
+  if relief is :enough(skip, true) { skip.meetings } else { none }
 }
 
 test "it prefers one meeting to two, and a short one to a long one" {
@@ -44,7 +44,8 @@ test "in tiny weeks, the meetings named are optional, enough, and all needed" {
   for seed in 0..3000 {
     given = model.tiny_week(seed)
     if model.has_plan(given) { continue }
-    if find(given) is :enough(skip) {
+    if find(given) is :enough(skip, is_settled) {
+      expect is_settled
       relieved += 1
       names = skip.meetings.map(i => given.meetings[i].name)
       attended = given.meetings.filter(meeting => not names.has(meeting.name))
@@ -87,8 +88,8 @@ test "in ordinary weeks, the meetings named give a plan, and keeping any one of 
   for seed in 0..12 {
     given = crowded_week(seed)
     if is_planned(given) { continue }
-    :enough(skip) = find(given) else continue
-    expect is_planned(given.skipping(skip.meetings))
+    :enough(skip, is_settled) = find(given) else continue
+    expect is_settled and is_planned(given.skipping(skip.meetings))
     for kept in skip.meetings {
       expect not is_planned(given.skipping(skip.meetings.filter(i => i != kept)))
     }
@@ -96,5 +97,23 @@ test "in ordinary weeks, the meetings named give a plan, and keeping any one of 
     named += skip.meetings.size
   }
 
-  expect named > 15
+  expect named > 5
+}
+
+test "advice that's cut short says so, gives a plan, and names only meetings that free some time" {
+  set_time_limit(300s)
+  var cut_short = 0
+  for seed in 0..60 {
+    given = crowded_week(seed)
+    :enough(skip, false) = find(given, seed % 4 * short_search) else continue
+    cut_short += 1
+    rest = given.skipping(skip.meetings)
+    expect is_planned(rest)
+    for kept in skip.meetings {
+      others = given.skipping(skip.meetings.filter(i => i != kept))
+      expect model.free_minutes(others, 0, 5 * 1440) < model.free_minutes(rest, 0, 5 * 1440)
+    }
+  }
+
+  expect cut_short > 30
 }

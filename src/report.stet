@@ -46,7 +46,10 @@ pub fn advice(week: Week, found: Relief) -> Text {
   proved require relief.is_true(week, found)
 
   match found {
-    :enough(skip) => meetings_to_skip(skip.meetings.map(i => week.meetings[i]))
+    :enough(skip, is_settled) => {
+      meetings_to_skip(skip.meetings.map(i => week.meetings[i]))
+        + if is_settled { "" } else { "\nSome of these may not be needed.\n" }
+    }
     :nothing_optional => "\nThere are no optional meetings to skip.\n"
     :still_overloaded(stretches) => {
       "\nSkipping every optional meeting wouldn't be enough:\n"
