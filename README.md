@@ -99,6 +99,9 @@ the numbers that are handed over to be printed. They don't say that the program 
 - The same goes for the stretches under "Skipping every optional meeting wouldn't be enough", with just
   the required meetings. No choice of optional ones to skip would give a plan then.
 - The meetings that you're told to skip are optional, and you're only told that there are none if so.
+- Skipping each of them frees a working minute that skipping just the others wouldn't.
+- Unless you're told that some may not be needed, the search finds no plan if you keep any one of them
+  and skip the others. A plan that the search misses may still exist.
 
 **Checked on every run,** so that a mistake stops the program before it prints. It's proved that the
 checks can't be skipped, and that the first accepts exactly the plans that keep these rules:
@@ -115,7 +118,8 @@ checks can't be skipped, and that the first accepts exactly the plans that keep 
   numbers, and its advice is taken to see that a plan follows.
 - That an overloaded stretch is always found. So "there's enough free time" and "no stretch has more
   work than free time" are tested, on those same inputs.
-- That each meeting to skip is needed, or at least frees some time if that wasn't settled.
+- That the search finds the advice's plan again when you take the advice, and that in ordinary weeks
+  there's time to settle which meetings are needed.
 - The preference for long gaps. In drawn weeks with time to spare, other work never takes time that
   waiting focus work could use, and no ordinary task holds up one that focus work waits for. In sample
   weeks up to 70% full, focus work gets the same time as it would alone, if the rest fits around that. In

@@ -90,6 +90,7 @@ fn in_file(file: cli.File, e: LineError) -> BadInput {
 fn answer(selection: Selection) -> (Exit, Text) {
   claim if result.0 is :impossible { validity.has_no_plan(selection.week) }
   claim if result.0 is :planned { not validity.has_no_plan(selection.week) }
+  claim (result.0 is :planned) == planner.finds_plan(selection.week, planner.full_effort)
 
   week = selection.week
   var effort = planner.full_effort

@@ -44,3 +44,9 @@ pub fn plan(week: Week, edit effort: Int) -> Verdict {
     :not_found(hardest) => :not_found(hardest)
   }
 }
+
+// Whether the planner finds a plan with this effort. It may miss one that exists.
+pub fn finds_plan(week: Week, allowed: Int) -> Bool {
+  var effort = allowed
+  plan(week, edit effort) is :planned(_)
+}

@@ -1,6 +1,9 @@
 // Finds optional meetings to skip, for a week that has no plan.
+part proofs/relief
+
 import ./overload { Stretch }
 import ./planner
+import ./spans
 import ./validity
 import ./week { Block, Week }
 
@@ -25,6 +28,10 @@ const medium_search = planner.full_effort / 16
 // `budget` is the effort to spend on shortening the list.
 pub fn find(week: Week, budget: Int = advice_effort) -> Relief {
   claim is_true(week, result)
+  claim if result is :enough(skip, _) { each_frees_time(week, skip.meetings) }
+  claim if result is :enough(skip, true) {
+    every kept in skip.meetings { is_needed(week, skip.meetings, kept, planner.full_effort) }
+  }
 
   // You're never told that skipping is no use when some choice of meetings would give a plan.
   claim if result is :still_overloaded(_) {
@@ -83,13 +90,46 @@ pub spec fn is_enough(week: Week, skip: Skip) -> Bool {
     }
 }
 
+// Each of the meetings has a working minute in it that no meeting off the list takes.
+pub spec fn each_frees_time(week: Week, skipped: [Int]) -> Bool {
+  every i in skipped {
+    0 <= i < week.meetings.size and any minute: Int {
+      week.meetings[i].span.start <= minute < week.meetings[i].span.end
+        and is_freed(week, skipped, minute)
+    }
+  }
+}
+
+pub spec fn is_freed(week: Week, skipped: [Int], minute: Int) -> Bool {
+  spans.covers(week.hours, minute) and every i, meeting in week.meetings {
+    skipped.has(i) or not (meeting.span.start <= minute < meeting.span.end)
+  }
+}
+
+// With this meeting kept and the others skipped, the `allowed` effort finds no plan.
+pub fn is_needed(week: Week, skipped: [Int], kept: Int, allowed: Int) -> Bool {
+  not planner.finds_plan(week.skipping(skipped.filter(i => i != kept)), allowed)
+}
+
 // Takes off the meetings whose skipping adds no free minute to what the others give. That leaves
 // the same gaps, so the search finds the same plan.
 fn useful_part(week: Week, skip: Skip) -> Skip {
   claim if is_enough(week, skip) { is_enough(week, result) }
+  claim each_frees_time(week, result.meetings)
+  claim every i in result.meetings { skip.meetings.has(i) }
 
-  free = week.skipping(skip.meetings).clocks().free
-  meetings = skip.meetings.filter(i => not free.within(week.meetings[i].span).is_empty())
+  rest = week.skipping(skip.meetings)
+  free = rest.clocks().free
+  proof free_when_skipped(week, skip.meetings, rest)
+  meetings = skip.meetings.filter(i => free.runs_in(week.meetings[i].span))
+  prove every minute: Int {
+    is_freed(week, meetings, minute) == is_freed(week, skip.meetings, minute)
+  }
+
+  prove if is_enough(week, skip) { is_enough(week, Skip { ..skip, meetings }) } by {
+    plan_carries_over(week, skip, meetings, attending_all_but(week, meetings))
+  }
+
   Skip { ..skip, meetings }
 }
 
@@ -97,6 +137,7 @@ fn useful_part(week: Week, skip: Skip) -> Skip {
 // tries a batch at a time, and halves one that doesn't fit.
 fn keep_in_batches(week: Week, all: Skip, order: [Int], edit effort_left: Int) -> Skip {
   claim if is_enough(week, all) { is_enough(week, result) }
+  claim if each_frees_time(week, all.meetings) { each_frees_time(week, result.meetings) }
 
   var best = all, batches: List<List<Int>> = [copy order]
   while effort_left > 0 and batches.pop() is some(batch) {
@@ -117,9 +158,16 @@ fn keep_in_batches(week: Week, all: Skip, order: [Int], edit effort_left: Int) -
 // of them kept. Returns false if the effort runs out first.
 fn keep_one_by_one(week: Week, edit skip: Skip, allowed: Int, edit effort_left: Int) -> Bool {
   claim if is_enough(week, old skip) { is_enough(week, skip) }
+  claim if each_frees_time(week, old skip.meetings) { each_frees_time(week, skip.meetings) }
+  claim if result {
+    every kept in skip.meetings { is_needed(week, skip.meetings, kept, allowed) }
+  }
 
   var untried = skip.meetings.sorted_by(i => -week.meetings[i].span.length()), tried = List<Int>()
   while untried.pop() is some(kept) {
+    invariant every i in skip.meetings { untried.has(i) or tried.has(i) }
+    invariant every i in tried { is_needed(week, skip.meetings, i, allowed) }
+
     if effort_left <= 0 { return false }
     others = skip.meetings.filter(i => i != kept)
     if try_skipping(week, others, allowed, edit effort_left) is some(shorter) {
@@ -139,6 +187,10 @@ fn keep_one_by_one(week: Week, edit skip: Skip, allowed: Int, edit effort_left: 
 
 // Searches with the `allowed` effort, and takes all that this cost off `effort_left`.
 fn try_skipping(week: Week, meetings: [Int], allowed: Int, edit effort_left: Int) -> Skip? {
+  claim if result is some(skip) {
+    every i in skip.meetings { meetings.has(i) }
+  }
+
   var effort = allowed
   verdict = planner.plan(week.skipping(meetings), edit effort)
   effort_left -= allowed - effort + checking_effort(week)

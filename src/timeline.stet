@@ -107,6 +107,16 @@ pub fn Timeline.within(self, window: Span) -> List<Span> {
   parts
 }
 
+pub fn Timeline.runs_in(self, window: Span) -> Bool {
+  claim result == any minute: Int {
+    window.start <= minute < window.end and covers(@spans, minute)
+  }
+
+  parts = @within(window)
+  prove if parts.size > 0 { covers(parts, parts[0].start) }
+  not parts.is_empty()
+}
+
 // Returns the minutes of `window` that come in pieces of at least `shortest`. Only the two ends of
 // the window are tested, so the timeline has to come from `at_least(shortest)`.
 pub fn Timeline.usable(self, window: Span, shortest: Int) -> Int {
