@@ -82,11 +82,14 @@ Reviews run through your meetings and your own leave. Mark a meeting `closed` if
 isn't working hours, whatever the `hours` lines say, so no review runs in it. It can't also be `optional`.
 
 ## What's proved, checked and tested
-The proofs start from the tasks, working hours and meetings as they were read and laid out, and end at
-the numbers that are handed over to be printed. They don't say that the program never stops on an error.
+Apart from the one about `closed`, the proofs start from the tasks, working hours and meetings as they
+were read and laid out. They end at the numbers that are handed over to be printed, and don't say that
+the program never stops on an error.
 
 **Proved:**
 - The gaps are exactly the working minutes that no meeting takes.
+- No minute of a `closed` meeting, on any of its days, is laid out as working hours. So no work is booked
+  in it, and no review advances.
 - Each task reaches the planner unchanged and waiting for the same tasks, unless it's due after the
   cutoff and is listed for later. Working out the cutoff from `--days` is only tested.
 - If the answer is "Impossible", or that the gaps are too short, then no plan keeps the rules below.

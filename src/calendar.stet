@@ -119,8 +119,31 @@ fn parse_clock_span(record: Record, text: Str) -> Span {
   Span { start, end }
 }
 
+pub spec fn Calendar.is_closed(self, minute: Int) -> Bool {
+  any event in @events { event.is_closed and event.slot.has(minute) }
+}
+
+spec fn Slot.has(self, minute: Int) -> Bool {
+  day = minute.floor_div(minutes_per_day)
+  @days.includes(day)
+    and not @except.has(day)
+    and @clock.start <= minute - day * minutes_per_day < @clock.end
+}
+
+// Day 0 was a Thursday.
+spec fn Days.includes(self, day: Int) -> Bool {
+  match self {
+    :weekly(weekdays) => weekdays.has((day + 3).floor_mod(7) + 1)
+    :dated(first, last) => first <= day <= last
+  }
+}
+
 // The working hours that are inside `period`, in order and apart. Closed time isn't among them.
 pub fn Calendar.hours_in(self, period: Span) -> List<Span> {
+  claim every minute: Int {
+    if spans.covers(result, minute) { not @is_closed(minute) }
+  }
+
   whole = @hours.flat_map(slot => slot.spans_in(period))
   inside =
     whole.map(span => Span { start: max(span.start, period.start), end: min(span.end, period.end) })
@@ -142,8 +165,16 @@ pub fn Calendar.meetings_in(self, period: Span) -> List<Meeting> {
 }
 
 fn Slot.spans_in(self, period: Span) -> List<Span> {
+  claim every minute in period.start..period.end {
+    if @has(minute) { spans.covers(result, minute) }
+  }
+
   var found = List<Span>()
-  for day in day_of(period.start)..=day_of(period.end - 1) {
+  for day in day_of(period.start)..day_of(period.end - 1) + 1 {
+    invariant every minute in period.start..min(period.end, day * minutes_per_day) {
+      if @has(minute) { spans.covers(found, minute) }
+    }
+
     if not @days.has(day) or @except.has(day) { continue }
     span = Span {
       start: day * minutes_per_day + @clock.start,
@@ -157,6 +188,8 @@ fn Slot.spans_in(self, period: Span) -> List<Span> {
 }
 
 fn Days.has(self, day: Int) -> Bool {
+  claim result == @includes(day)
+
   match self {
     :weekly(weekdays) => weekdays.has(Date.from_day_number(day).weekday())
     :dated(first, last) => first <= day <= last

@@ -29,6 +29,11 @@ pub fn select(tasks: [Task], calendar: Calendar, ahead: Span) -> Selection {
     result.later.has(task) or is_carried_over(task, tasks, result.week.tasks)
   }
 
+  // Work is only booked in working hours, and reviews only advance in them.
+  claim every minute: Int {
+    if calendar.is_closed(minute) { not spans.covers(result.week.hours, minute) }
+  }
+
   is_taken = needed_by(tasks, ahead.end)
   var taken = List<Task>(), later = List<Task>(), positions = List<Size>(), end = ahead.start
   for i, task in tasks {
