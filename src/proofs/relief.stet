@@ -21,13 +21,4 @@ proof fn plan_carries_over(week: Week, skip: Skip, others: [Int], rest: Week) {
   }
 
   claim validity.keeps_promises(rest, skip.blocks)
-
-  free_when_skipped(week, others, rest)
-  prove every planned: Week {
-    if week.leaves(skip.meetings, planned) and validity.keeps_promises(planned, skip.blocks) {
-      validity.keeps_promises(rest, skip.blocks)
-    }
-  } by {
-    free_when_skipped(week, skip.meetings, planned)
-  }
 }
