@@ -173,8 +173,7 @@ fn keep_one_by_one(week: Week, edit skip: Skip, allowed: Int, edit effort_left: 
     if try_skipping(week, others, allowed, edit effort_left) is some(shorter) {
       skip = shorter
 
-      // The search can find a plan in less time where it missed one in more, so each is tried
-      // again.
+      // A search that missed a plan may find one in a tighter week, so each is tried again.
       untried = (tried + untried).filter(i => skip.meetings.has(i))
       tried = []
     } else {
