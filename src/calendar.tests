@@ -70,12 +70,9 @@ test "mistakes are reported" {
     == "a meeting can't be both closed and optional"
 }
 
-test "an hours line is read as hours or refused, whatever its case and bars" (capitals: [Bool; 5]) {
+test "an hours line is read as hours or refused, whatever its case and bars" {
   var line = ""
-  for i, is_capital in capitals {
-    line.add((if is_capital { "HOURS" } else { "hours" })[i..i + 1])
-  }
-
+  for i in 0..5 { line.add(each("hours", "HOURS")[i..i + 1]) }
   for word in [each("mon", "mon-fri", "2027-01-11"), "10:00-12:00", each("", "11:00-12:00")] {
     line.add("{each(" ", "|", " | ")}{word}")
   }
