@@ -1,7 +1,9 @@
 # Notes
 
 ## Open questions about the spec
-There are none.
+- **Should a task that focus work waits for go first even if that splits other focus work?** It does,
+  whenever the deadlines hold. If it takes Monday's only hour, a chore that's due on Tuesday moves into
+  Tuesday's long gap, which focus work would have had whole.
 
 ## Rules that must always hold
 1. A planned task gets exactly the minutes that I estimated. Warm-up is extra, and is charged each time
