@@ -1,9 +1,9 @@
 # Notes
 
 ## Open questions about the spec
-- **Should a task that focus work waits for go first even if that splits other focus work?** It does,
-  whenever the deadlines hold. If it takes Monday's only hour, a chore that's due on Tuesday moves into
-  Tuesday's long gap, which focus work would have had whole.
+- **With `--slip`, which of two equal choices is "lower in the file" if each moves several tasks?** The one
+  that spares the task nearest the top, so the second and third tasks move and not the first and fourth. If
+  both move the same tasks, the higher one gets the shorter delay.
 
 ## Rules that must always hold
 1. A planned task gets exactly the minutes that I estimated. Warm-up is extra, and is charged each time
@@ -17,6 +17,11 @@
    needed, unless I'm told otherwise: if I keep it and skip the others, the program finds no plan. Even
    when I'm told otherwise, skipping each adds a free minute to what the others give.
 7. No work is booked, and no review advances, while the office is closed.
+8. With `--slip`, only the deadlines listed move, each to the end of a day within `--days`. A `firm` one
+   never moves, and none moves past its `latest`. The plan keeps every other rule, and every meeting.
+9. Writing the new deadlines into my file gives me that same plan.
+10. Each move is needed, and no longer than needed, unless I'm told otherwise: if I put one deadline back,
+    or make it a day earlier but no earlier than it was, and leave the others, the program finds no plan.
 
 ## Other rules
 - If no plan is found and no stretch is overloaded, the answer is "No plan found". That includes a week
@@ -39,16 +44,20 @@
   gives way to finding a plan at all.
 - A task that focus work waits for, directly or through others, goes ahead of other ordinary tasks in
   the same way. It keeps its own minimum, isn't shown as focus, and yields to focus work that's ready.
-  Focus work that's only listed, being beyond `--days`, doesn't count for this.
+  Focus work that's only listed, being beyond `--days`, doesn't count for this. It goes first even if
+  that splits other focus work.
 - Otherwise the most urgent task goes first, and among equals the largest that fits without a split.
 - A block may stop short of its gap's end, to leave a rest that the later gaps can hold in blocks of
   at least the minimum.
-- An overdue task makes the week impossible, until its deadline is moved or its line is removed.
+- An overdue task makes the week impossible, until its deadline is moved, by me or by `--slip`, or its
+  line is removed.
 - A task with no time at all is reported at the time when its work had to be over, or at the start if
   that has passed.
 - Names are unique, and `after` has to name a task in the file, so remove it along with a finished task.
 - An optional meeting is kept in every plan, and is only ever suggested for skipping.
 - The advice favors fewer meetings, and then fewer minutes. A different and smaller set may also do.
-- The advice's ten seconds are counted in work done, and not timed, so a slower machine takes longer.
+- The ten seconds for the advice, and those for `--slip`, are counted in work done, and not timed, so a
+  slower machine takes longer.
+- `--slip` moves no deadline past 9999-12-31, since a later one couldn't be written in the file.
 - If several separate stretches are overloaded, each is shown. Mending them can uncover another.
 - The same files and start always give the same answer.
