@@ -280,6 +280,8 @@ test "bad input is refused with 2" with scenarios {
     expect run_command("x calendar") == refused("x: no such file or folder")
     expect focus(["", "a | 1h"])
       == refused("tasks:2: the task needs a deadline, such as due 2027-01-15")
+    expect focus(["a | 2h | due 2027-01-11 | firm", "b | 1h | due 2027-01-13 | latest 2027-01-12"])
+      == refused(`tasks:2: "latest" can't be before "due"`)
     expect focus([], "--warm-up 5") == refused("--warm-up should look like 10m or 1h")
     expect focus([], "--days 0").exit_code == 2
     expect run_command("tasks calendar --from mon")
@@ -477,7 +479,8 @@ test "the sketches reach every answer and every kind of advice" with scenarios {
 
 const every_task_field = """
   a | 2h | due 2027-01-12 12:00 | from 2027-01-11 | focus | min 1h | warm-up 5m | review 1.5h
-  b | 1h30m | due 2027-01-13 | after a
+  b | 1h30m | due 2027-01-13 | after a | latest 2027-01-14
+  c | 30m | due 2027-01-13 | firm
   """
 
 const every_calendar_field = """

@@ -32,6 +32,9 @@ pub fn parse_start(text: Str) -> Int? { parse_time(text, 0) }
 // The same, but a date by itself is the end of that day.
 pub fn parse_end(text: Str) -> Int? { parse_time(text, minutes_per_day) }
 
+// The end of a day that's given by its date alone.
+pub fn parse_day_end(text: Str) -> Int? { midnight(try Date.parse(text)) + minutes_per_day }
+
 fn parse_time(text: Str, default_clock: Int) -> Int? {
   spaced = text.replace("T", " ")
   match spaced.words().list() {

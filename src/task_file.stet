@@ -32,12 +32,16 @@ fn parse_entry(record: Record, usual_warm_up: Int) -> Entry {
   estimate = length(record, "the estimate", first)
   var due: Int? = none, minimum: Int? = none, not_before = Int.min_value()
   var warm_up = usual_warm_up, review = 0, needs_focus = false
+  var latest: Int? = none, is_firm = false
   var after = List<Text>(), seen = Set<Text>()
   for field in record.fields[1..] {
     (word, value) = records.keyword(field)
     if not seen.add(word) and word != "after" { fail record.error("\"{word}\" is given twice") }
     match word {
       "due" => due = notation.parse_end(value) else fail bad_date(record, value)
+      "latest" => latest = notation.parse_day_end(value)
+        else fail record.error("latest should be a date with no time, not \"{value}\"")
+      "firm" if value.is_empty() => is_firm = true
       "from" => not_before = notation.parse_start(value) else fail bad_date(record, value)
       "min" => minimum = length(record, "min", value)
       "warm-up" => warm_up = length(record, "warm-up", value)
@@ -45,13 +49,21 @@ fn parse_entry(record: Record, usual_warm_up: Int) -> Entry {
       "after" => after.push(value)
       "focus" if value.is_empty() => needs_focus = true
       else => fail record.error(
-        "expected due, from, min, warm-up, review, after or focus, not \"{field}\""
+        "expected due, latest, firm, from, min, warm-up, review, after or focus, not \"{field}\""
       )
     }
   }
 
   deadline = due else fail record.error("the task needs a deadline, such as due 2027-01-15")
   if not_before >= deadline { fail record.error("\"from\" has to be before \"due\"") }
+  if latest is some(end) {
+    if is_firm {
+      fail record.error("a task can't have both \"firm\" and \"latest\"")
+    }
+
+    if end < deadline { fail record.error("\"latest\" can't be before \"due\"") }
+  }
+
   if estimate == 0 { fail record.error("the estimate has to be at least 1m") }
   shortest = minimum else min(estimate, if needs_focus { focus_minimum } else { usual_minimum })
   if not (1 <= shortest <= estimate) { fail record.error("min has to be from 1m to the estimate") }
@@ -64,6 +76,7 @@ fn parse_entry(record: Record, usual_warm_up: Int) -> Entry {
     needs_focus,
     not_before,
     due: deadline,
+    latest: if is_firm { deadline } else { latest else Int.max_value() },
     review,
   }
 

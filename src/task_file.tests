@@ -51,3 +51,30 @@ test "a mistake is reported with its line" {
   expect error_in("{line} | after b\nb | 1h | due 2027-01-08 | after a")
     == `1: these tasks wait for each other in a circle: "a", "b"`
 }
+
+test "firm and latest say how far a deadline may move" {
+  tasks = parse(
+    """
+      a | 1h | due 1970-01-02 12:00 | firm
+      b | 1h | latest 1970-01-02 | due 1970-01-02 12:00
+      c | 1h | due 1970-01-02 | latest 1970-01-02
+      d | 1h | due 1970-01-02 | latest 1970-01-05
+      e | 1h | due 1970-01-02
+      """,
+    10,
+  )
+  expect tasks.map(task => task.latest) == [2160, 2880, 2880, 7200, Int.max_value()]
+}
+
+test "a latest is refused with firm, with a time, or before the deadline" {
+  line = "a | 1h | due 2027-01-08 00:01"
+  expect error_in("{line} | {each("firm | latest 2027-01-09", "latest 2027-01-08 | firm")}")
+    == `1: a task can't have both "firm" and "latest"`
+  expect error_in("{line} | latest 2027-01-07") == `1: "latest" can't be before "due"`
+  expect error_in("{line} | firm | firm") == `1: "firm" is given twice`
+  expect error_in("{line} | firm no").ends_with(`or focus, not "firm no"`)
+
+  date = each("2027-01-09 12:00", "2027-01-09T12:00", "2027-01-09 24:00", "fri", "")
+  expect error_in("{line} | latest {date}")
+    == "1: latest should be a date with no time, not \"{date}\""
+}

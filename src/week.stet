@@ -14,6 +14,8 @@ pub data Task {
   needs_focus: Bool = false,
   not_before: Int = Int.min_value(),
   due: Int,
+  // The deadline may be moved this far at most. For a firm task, that's `due` itself.
+  latest: Int = Int.max_value(),
   // The working time that has to pass after the last block before the task counts as done.
   review: Int = 0,
   // The positions of the tasks that have to be done before this one starts.
