@@ -3,6 +3,12 @@ import ./calendar { Calendar }
 import ./spans { Span }
 import ./week { Task, Week, are_in_waiting_order }
 
+// What the files and the options ask for. `ahead` runs from the start to the end of `--days`.
+pub data Request { tasks: List<Task>, calendar: Calendar, ahead: Span }
+  where are_in_waiting_order(tasks)
+
+pub fn Request.selection(self) -> Selection { select(@tasks, @calendar, @ahead) }
+
 // `later` has the tasks that the week leaves out.
 pub data Selection { week: Week, later: List<Task> }
 

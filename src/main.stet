@@ -5,7 +5,7 @@ import system
 import time
 import zone
 import ./calendar
-import ./horizon { Selection }
+import ./horizon { Request, Selection }
 import ./notation
 import ./planner
 import ./records { LineError }
@@ -51,7 +51,7 @@ table Exit    | code: u8 {
 
 data BadInput { message: Text }
 
-fn read_input(options: Options) -> Selection {
+fn read_input(options: Options) -> Request {
   warm_up = notation.parse_length(options.warm_up)
     else fail BadInput { message: "--warm-up should look like 10m or 1h" }
   start = if options.from is some(text) { parse_from(text) } else { local_now() }
@@ -64,7 +64,7 @@ fn read_input(options: Options) -> Selection {
   }
 
   end = (notation.day_of(start) + Int(options.days)) * notation.minutes_per_day
-  horizon.select(tasks, meetings, Span { start, end })
+  Request { tasks, calendar: meetings, ahead: Span { start, end } }
 }
 
 fn parse_from(text: Str) -> Int {
@@ -110,7 +110,8 @@ fn stop(exit: Exit, message: Str) -> u8 {
 
 fn main() -> u8 {
   options = cli.read<Options>("focus") catch e { return cli.report(e) }
-  selection = read_input(options) catch e { return stop(:bad_input, e.message) }
+  request = read_input(options) catch e { return stop(:bad_input, e.message) }
+  selection = request.selection()
   (exit, text) = answer(selection)
   io.with_stdout(add => add(text + report.left_for_later(selection.later))) catch e {
     return stop(:lost_output, "the output is incomplete: {e.text()}")

@@ -14,6 +14,10 @@ pub type Verdict =
 // This is about a second of searching.
 pub const full_effort = 500_000_000
 
+// When many changes to a week may be tried, each gets only a short search at first.
+pub const short_search = full_effort / 250
+pub const medium_search = full_effort / 16
+
 // What the search uses is taken off `effort`.
 pub fn plan(week: Week, edit effort: Int) -> Verdict {
   claim if result is :planned(blocks) { validity.is_valid(week, blocks) }
@@ -49,4 +53,13 @@ pub fn plan(week: Week, edit effort: Int) -> Verdict {
 pub fn finds_plan(week: Week, allowed: Int) -> Bool {
   var effort = allowed
   plan(week, edit effort) is :planned(_)
+}
+
+// What the planner spends outside the search, as measured. It compares each task with the calendar,
+// and for each minimum length, with each time at which a stretch could start.
+pub fn checking_effort(week: Week) -> Int {
+  minimums = Set.of(week.tasks.map(task => task.minimum)).size
+  starts = 1 + week.tasks.count(task => task.not_before > week.start or not task.after.is_empty())
+  (100 + 10 * week.tasks.size) * (week.tasks.size + week.meetings.size + week.hours.size)
+    + 3 * week.tasks.size * (minimums + 2) * starts
 }

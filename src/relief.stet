@@ -2,7 +2,7 @@
 part proofs/relief
 
 import ./overload { Stretch }
-import ./planner
+import ./planner { medium_search, short_search }
 import ./spans
 import ./validity
 import ./week { Block, Week }
@@ -20,10 +20,6 @@ pub type Relief =
 
 // With the two searches that come before it, this takes up to about ten seconds.
 const advice_effort = 16 * planner.full_effort
-
-// Many sets of meetings may be tried, so at first each gets only a short search.
-const short_search = planner.full_effort / 250
-const medium_search = planner.full_effort / 16
 
 // `budget` is the effort to spend on shortening the list.
 pub fn find(week: Week, budget: Int = advice_effort) -> Relief {
@@ -192,18 +188,9 @@ fn try_skipping(week: Week, meetings: [Int], allowed: Int, edit effort_left: Int
 
   var effort = allowed
   verdict = planner.plan(week.skipping(meetings), edit effort)
-  effort_left -= allowed - effort + checking_effort(week)
+  effort_left -= allowed - effort + planner.checking_effort(week)
   :planned(blocks) = verdict else return none
   useful_part(week, Skip { meetings, blocks })
-}
-
-// What the planner spends outside the search, as measured. It compares each task with the calendar,
-// and for each minimum length, with each time at which a stretch could start.
-fn checking_effort(week: Week) -> Int {
-  minimums = Set.of(week.tasks.map(task => task.minimum)).size
-  starts = 1 + week.tasks.count(task => task.not_before > week.start or not task.after.is_empty())
-  (100 + 10 * week.tasks.size) * (week.tasks.size + week.meetings.size + week.hours.size)
-    + 3 * week.tasks.size * (minimums + 2) * starts
 }
 
 // Skipping fewer meetings is better, and then skipping fewer minutes.
