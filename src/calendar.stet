@@ -119,6 +119,8 @@ fn parse_clock_span(record: Record, text: Str) -> Span {
   Span { start, end }
 }
 
+pub fn Calendar.slot_count(self) -> Int { @hours.size + @events.size }
+
 pub spec fn Calendar.is_closed(self, minute: Int) -> Bool {
   any event in @events { event.is_closed and event.slot.has(minute) }
 }

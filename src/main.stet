@@ -5,20 +5,25 @@ import system
 import time
 import zone
 import ./calendar
-import ./horizon { Request, Selection }
+import ./horizon { Request }
 import ./notation
 import ./planner
 import ./records { LineError }
 import ./relief
 import ./report
+import ./slip
 import ./spans { Span }
 import ./task_file
 import ./validity
+import ./week { Week }
 
 // Fits tasks into the gaps between meetings, or shows which days are overloaded.
 //
 // TASKS has a line for each task. Only the first three fields are required:
 //   Fix login | 2h | due 2027-01-12 12:00 | focus | min 1h | review 4h | after Reproduce it
+// With --slip, a deadline may move unless its task is firm, and only as far as its latest:
+//   Audit | 2h | due 2027-01-12 | firm
+//   Docs | 1h | due 2027-01-12 | latest 2027-01-20
 // CALENDAR has your working hours, and a line for each meeting:
 //   hours mon-fri 09:00-12:00 13:00-17:00
 //   Standup | mon-fri 09:30-09:45 | optional | except 2027-01-12
@@ -26,9 +31,10 @@ import ./validity
 data Options {
   tasks: cli.File,
   calendar: cli.File,
-  from: Text?,            // start at 2027-01-11 or 2027-01-11T13:00, and not now
-  days: DayCount = 365,   // leave out tasks that aren't due in the first N days
+  from: Text?,  // start at 2027-01-11 or 2027-01-11T13:00, and not now
+  days: DayCount = 365,  // leave out tasks that aren't due in the first N days
   warm_up: Text = "10m",  // the cost of resuming a task that doesn't give its own
+  slip: Bool,  // if there's no plan, move deadlines later until there is, and exit with 5
 }
 
 type DayCount = u32 where it >= 1
@@ -38,7 +44,8 @@ Options is cli.Cli {
   calendar as "CALENDAR",
   from as "--from TIME",
   days as "--days N",
-  warm_up as "--warm-up LENGTH"
+  warm_up as "--warm-up LENGTH",
+  slip as "--slip"
 }
 
 table Exit    | code: u8 {
@@ -47,6 +54,7 @@ table Exit    | code: u8 {
   bad_input   | 2
   no_plan     | 3
   lost_output | 4
+  slipped     | 5
 }
 
 data BadInput { message: Text }
@@ -87,12 +95,11 @@ fn in_file(file: cli.File, e: LineError) -> BadInput {
   BadInput { message: "{file.path()}:{e.line}: {e.message}" }
 }
 
-fn answer(selection: Selection) -> (Exit, Text) {
-  claim if result.0 is :impossible { validity.has_no_plan(selection.week) }
-  claim if result.0 is :planned { not validity.has_no_plan(selection.week) }
-  claim (result.0 is :planned) == planner.finds_plan(selection.week, planner.full_effort)
+fn answer(request: Request, week: Week, may_slip: Bool) -> (Exit, Text) {
+  claim if result.0 is :impossible { validity.has_no_plan(week) }
+  claim if result.0 is :planned { not validity.has_no_plan(week) }
+  claim (result.0 is :planned) == planner.finds_plan(week, planner.full_effort)
 
-  week = selection.week
   var effort = planner.full_effort
   (exit, trouble) = match planner.plan(week, edit effort) {
     :planned(blocks) => return (:planned, report.plan(week, blocks))
@@ -101,7 +108,12 @@ fn answer(selection: Selection) -> (Exit, Text) {
     :not_found(hardest) => (Exit.no_plan, report.not_found(week, hardest))
   }
 
-  (exit, trouble + report.advice(week, relief.find(week)))
+  if may_slip and slip.find(request) is some(found) {
+    return (:slipped, report.slipped(request, found))
+  }
+
+  advice = report.advice(week, relief.find(week))
+  (exit, trouble + advice + if may_slip { report.nothing_slipped } else { "" })
 }
 
 fn stop(exit: Exit, message: Str) -> u8 {
@@ -112,7 +124,7 @@ fn main() -> u8 {
   options = cli.read<Options>("focus") catch e { return cli.report(e) }
   request = read_input(options) catch e { return stop(:bad_input, e.message) }
   selection = request.selection()
-  (exit, text) = answer(selection)
+  (exit, text) = answer(request, selection.week, options.slip)
   io.with_stdout(add => add(text + report.left_for_later(selection.later))) catch e {
     return stop(:lost_output, "the output is incomplete: {e.text()}")
   }

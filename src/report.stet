@@ -1,8 +1,11 @@
 // Writes the planner's answers for a person to read. Each may only be written if it's true.
 import unicode
+import ./deadlines
+import ./horizon { Request }
 import ./notation { clock_text, day_of, day_text, end_text, length_text, start_text }
 import ./overload { Demand, Stretch }
 import ./relief { Relief }
+import ./slip { Slip }
 import ./spans { Span }
 import ./validity
 import ./week { Block, Meeting, Task, Week }
@@ -58,6 +61,22 @@ pub fn advice(week: Week, found: Relief) -> Text {
     :still_no_plan => "\nNo plan was found with every optional meeting skipped, either.\n"
   }
 }
+
+// The deadlines that move, and then the plan.
+pub fn slipped(request: Request, found: Slip) -> Text {
+  proved require validity.keeps_promises(found.week, found.blocks)
+
+  rows: List<List<Text>> = deadlines.moved(request, found.dues).map(i => {
+    task = request.tasks[i]
+    [task.name, "was {end_text(task.due)}", "now {end_text(found.dues[i])}"]
+  })
+
+  which = if rows.size == 1 { "this deadline" } else { "these deadlines" }
+  warning = if found.is_settled { "" } else { "\nSome of these may move more than needed.\n" }
+  "Moving {which} gives a plan:\n{indented(rows)}{warning}\n{plan(found.week, found.blocks)}"
+}
+
+pub const nothing_slipped = "\nNo plan was found by moving deadlines, either.\n"
 
 pub fn left_for_later(tasks: [Task]) -> Text {
   if tasks.is_empty() { return "" }

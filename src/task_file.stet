@@ -10,7 +10,7 @@ const usual_minimum = 30
 const focus_minimum = 90
 
 // A task whose `after` is still a list of names.
-data Entry { line: Int, task: Task, after: List<Text> }
+data Entry { task: Task, after: List<Text> }
 
 // Returns the tasks with each after those that it waits for. `warm_up` is for those that give none.
 pub fn parse(text: Str, warm_up: Int) -> List<Task> {
@@ -19,7 +19,7 @@ pub fn parse(text: Str, warm_up: Int) -> List<Task> {
   order = graph.Graph.of_lists(waits_for).reverse_toposort() catch cycle {
     names = cycle.nodes.map(i => "\"{entries[i].task.name}\"").join(", ")
     message = "these tasks wait for each other in a circle: {names}"
-    fail LineError { line: entries[cycle.nodes[0]].line, message }
+    fail LineError { line: entries[cycle.nodes[0]].task.line, message }
   }
 
   var positions = List.filled(order.size, Size(0))
@@ -70,6 +70,7 @@ fn parse_entry(record: Record, usual_warm_up: Int) -> Entry {
 
   task = Task {
     name: record.name,
+    line: record.line,
     estimate,
     minimum: shortest,
     warm_up,
@@ -80,7 +81,7 @@ fn parse_entry(record: Record, usual_warm_up: Int) -> Entry {
     review,
   }
 
-  Entry { line: record.line, task, after }
+  Entry { task, after }
 }
 
 fn length(record: Record, what: Str, text: Str) -> Int {
@@ -96,7 +97,10 @@ fn resolve_names(entries: [Entry]) -> List<List<Int>> {
   var positions = Map<Text, Int>()
   for i, entry in entries {
     if positions.get(entry.task.name) is some(first) {
-      fail LineError { line: entry.line, message: "line {entries[first].line} has the same name" }
+      fail LineError {
+        line: entry.task.line,
+        message: "line {entries[first].task.line} has the same name",
+      }
     }
 
     positions[entry.task.name] = i
@@ -104,6 +108,6 @@ fn resolve_names(entries: [Entry]) -> List<List<Int>> {
 
   entries.map(entry => entry.after.map(name => {
     positions.get(name)
-      else fail LineError { line: entry.line, message: "no task is named \"{name}\"" }
+      else fail LineError { line: entry.task.line, message: "no task is named \"{name}\"" }
   }))
 }

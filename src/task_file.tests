@@ -9,6 +9,7 @@ test "every field is read" {
   expect parse(text, 10) == [
     Task {
       name: "Design",
+      line: 1,
       estimate: 240,
       minimum: 120,
       needs_focus: true,

@@ -6,6 +6,8 @@ import ./timeline { Timeline }
 
 pub data Task {
   name: Text,
+  // Where it is in the task file.
+  line: Int = 0,
   estimate: Int,
   // The least work that one block may hold. Warm-up doesn't count toward it.
   minimum: Int,
