@@ -618,10 +618,10 @@ type Answer = plan | overload | short_gaps | no_plan
 type Advice = unneeded | skip | nothing_optional | still_overloaded | still_no_plan
 data Judged { answer: Answer, advice: Advice, stretches: List<Paragraph> = [] }
 
-fn run_sketch(given: Sketch) -> CommandResult {
+fn run_sketch(given: Sketch, options: Str = "") -> CommandResult {
   write_file("tasks", given.task_file())
   write_file("calendar", given.calendar())
-  run_command("tasks calendar {given.options()}")
+  run_command("tasks calendar {given.options()} {options}")
 }
 
 // Runs the command on the sketch's files, and judges all that it prints.
@@ -722,6 +722,62 @@ test "the sketches reach every answer and every kind of advice" with scenarios {
     expect all.count(judged => judged.answer is :overload) > 100
     for answer in Answer.all { expect all.count(judged => judged.answer == answer) > 5 }
     for advice in Advice.all { expect all.count(judged => judged.advice == advice) > 5 }
+  })
+}
+
+// Runs the command with --slip, judges it by other runs without, and returns how many deadlines
+// moved. That's none if moving them didn't help.
+fn check_slip(given: Sketch) -> Int? {
+  (usual, result) = (run_sketch(given), run_sketch(given, "--slip"))
+  expect scenarios.read_file("tasks") == given.task_file()
+  if usual.exit_code == 0 {
+    expect result == usual
+    return 0
+  }
+
+  if result.exit_code != 5 {
+    (answer, later) = usual.stdout.cut_text("\nThese aren't planned")
+    stdout = "{answer}\nNo plan was found by moving deadlines, either.\n"
+      + if later is some(list) { "\nThese aren't planned{list}" } else { "" }
+    expect result == CommandResult { ..usual, stdout }
+
+    var loosest = given
+    for job in given.jobs {
+      loosest = loosest.with_due(job.name, given.later_dues(job).last() else job.due)
+    }
+
+    expect run_sketch(loosest).exit_code is 1 | 3
+    return none
+  }
+
+  (list, some(rest)) = result.stdout.cut_text("\n\n") else panic("a plan follows the moves")
+  moves = printout.read_moves(given, list)
+  var written = given
+  for move in moves { written = written.with_due(move.job.name, move.due) }
+  expect run_sketch(written) == CommandResult { exit_code: 0, stdout: rest }
+  expect check_sketch(written).answer is :plan
+  for move in moves {
+    for due in [move.job.due, max(move.job.due, move.due - sketch.day_minutes)] {
+      expect run_sketch(written.with_due(move.job.name, due)).exit_code is 1 | 3
+    }
+  }
+
+  moves.size
+}
+
+test "with --slip, each move is allowed and needed, and writing them in gives the same plan" (
+  seed: u32,
+) with scenarios {
+  set_time_limit(480s)
+  with_tool(() => { _ = check_slip(sketch.draw(seed).within_fortnight()) })
+}
+
+test "the sketches reach every answer to --slip" with scenarios {
+  set_time_limit(240s)
+  with_tool(() => {
+    counts = List.filled_by(800, seed => check_slip(sketch.draw(seed).within_fortnight()))
+    expect counts.count(count => count is none) > 20
+    for moves in 0..=3 { expect counts.count(count => count == moves) > 5 }
   })
 }
 

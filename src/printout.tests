@@ -289,3 +289,21 @@ pub fn read_skipped(given: Sketch, rows: [List<Text>]) -> List<Visit> {
   expect Set.of(visits).size == visits.size and Set.of(given.visits()).has_all(Set.of(visits))
   visits
 }
+
+pub data Move { job: Job, due: Int }
+
+// Each row has to be an allowed move, and they have to be in the file's order.
+pub fn read_moves(given: Sketch, printed: Str) -> List<Move> {
+  (heading, rows) = (printed.lines()[0], printed.lines()[1..].map(cells))
+  which = if rows.size == 1 { "this deadline" } else { "these deadlines" }
+  expect heading == "Moving {which} gives a plan:"
+  expect rows.map(row => row[0])
+    == given.jobs.map(job => job.name).filter(name => rows.any(row => row[0] == name))
+
+  rows.map(row => {
+    (job, due) = (given.job(row[0]), read_moment(row[2].trim_prefix("now "), day_minutes))
+    expect row[1..] == ["was {end_text(job.due)}", "now {end_text(due)}"]
+    expect given.later_dues(job).has(due)
+    Move { job, due }
+  })
+}

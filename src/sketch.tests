@@ -9,6 +9,8 @@ pub data Job {
   name: Text,
   estimate: Int,
   due: Int,
+  is_firm: Bool = false,
+  latest: Int? = none,
   needs_focus: Bool = false,
   from: Int? = none,
   minimum: Int? = none,
@@ -59,6 +61,14 @@ pub fn draw(seed: Int) -> Sketch {
 
   for edit event in drawn.events {
     event.is_closed = not event.is_optional and rng.below(3) == 0
+  }
+
+  for edit job in drawn.jobs {
+    match rng.below(6) {
+      0 => job.is_firm = true
+      1 => job.latest = job.due.round_up(day_minutes) + rng.below(4) * day_minutes
+      else => {}
+    }
   }
 
   drawn
@@ -158,6 +168,8 @@ pub fn Sketch.task_file(self) -> Text {
   var text = ""
   for job in @jobs {
     text.add("{job.name} | {job.estimate}m | due {moment(job.due, day_minutes)}")
+    if job.is_firm { text.add(" | firm") }
+    if job.latest is some(latest) { text.add(" | latest {moment(latest, day_minutes)}") }
     if job.needs_focus { text.add(" | focus") }
     if job.from is some(from) { text.add(" | from {moment(from, 0)}") }
     if job.minimum is some(minimum) { text.add(" | min {minimum}m") }
@@ -325,4 +337,21 @@ pub fn Sketch.skipping(self, visits: [Visit]) -> Sketch {
   })
 
   Sketch { ..self, events }
+}
+
+// The same sketch, with no day in `--days` that's past the fortnight.
+pub fn Sketch.within_fortnight(self) -> Sketch {
+  Sketch { ..self, days: @days else day_count - @start / day_minutes }
+}
+
+// The deadlines that `--slip` may give the job, in order.
+pub fn Sketch.later_dues(self, job: Job) -> List<Int> {
+  List.filled_by(day_count, day => (day + 1) * day_minutes).filter(due => {
+    not job.is_firm and job.due < due <= min(@horizon(), job.latest else due)
+  })
+}
+
+// The same sketch, after writing this deadline into the task file.
+pub fn Sketch.with_due(self, name: Str, due: Int) -> Sketch {
+  Sketch { ..self, jobs: @jobs.map(job => if job.name == name { Job { ..job, due } } else { job }) }
 }
