@@ -2,7 +2,9 @@
 import time
 import ./horizon { Request }
 import ./notation { day_of, minutes_per_day }
+import ./overload { Stretch }
 import ./planner
+import ./spans { Span }
 import ./week { Task, Week }
 
 // No later deadline could be written in the task file.
@@ -18,6 +20,12 @@ pub fn as_written(request: Request) -> List<Int> { request.tasks.map(task => tas
 pub fn furthest(request: Request, reach: Int) -> List<Int> {
   limit = min(min(reach, request.ahead.end), end_of_dates)
   request.tasks.map(task => max(task.due, min(task.latest, limit)))
+}
+
+// The last of these deadlines that's within `--days`, or else the start.
+pub fn last(request: Request, dues: [Int]) -> Int {
+  Span { start, end } = request.ahead
+  dues.filter(due => start < due <= end).max() else start
 }
 
 // The positions of the tasks whose deadlines have moved, in the task file's order.
@@ -41,8 +49,13 @@ pub fn week_with(request: Request, dues: [Int]) -> Week {
   horizon.select(tasks, request.calendar, request.ahead).week
 }
 
-// Searches with the `allowed` effort, and takes all that this cost off `effort_left`.
-pub fn give_plan(request: Request, dues: [Int], allowed: Int, edit effort_left: Int) -> Bool {
+// Why some deadlines give no plan. At least `shortfall` minutes of work have to go later, and
+// `freed_by` has the most that moving each task's deadline could contribute.
+pub data Obstacle { shortfall: Int, freed_by: List<Int> }
+
+// It's none if there's a plan. Searches with the `allowed` effort, and takes all that this cost off
+// `effort_left`.
+pub fn obstacle(request: Request, dues: [Int], allowed: Int, edit effort_left: Int) -> Obstacle? {
   week = week_with(request, dues)
   var effort = allowed
   verdict = planner.plan(week, edit effort)
@@ -50,14 +63,38 @@ pub fn give_plan(request: Request, dues: [Int], allowed: Int, edit effort_left: 
     - effort
     + planner.checking_effort(week)
     + layout_effort(request, dues, week)
-  verdict is :planned(_)
+  match verdict {
+    :planned(_) => none
+    :impossible(stretches) | :fragmented(stretches) => overload_of(request, week, stretches[0])
+
+    // Any task may be the one in the way, but a large one is likelier.
+    :not_found(_) => Obstacle { shortfall: 1, freed_by: request.tasks.map(task => task.estimate) }
+  }
+}
+
+pub fn give_plan(request: Request, dues: [Int], allowed: Int, edit effort_left: Int) -> Bool {
+  obstacle(request, dues, allowed, edit effort_left) is none
+}
+
+// Moving a deadline can take that task out of the stretch, and also those that it waits for.
+fn overload_of(request: Request, week: Week, stretch: Stretch) -> Obstacle {
+  required = stretch.required()
+  by_line = Map.of(stretch.demands, demand => (week.tasks[demand.task].line, demand.minutes()))
+  var freed_by = List<Int>()
+  for task in request.tasks {
+    // A task that it waits for by several routes is counted for each.
+    freed = (by_line.get(task.line) else 0) + task.after.sum(earlier => freed_by[earlier])
+    freed_by.push(min(freed, required))
+  }
+
+  Obstacle { shortfall: required - stretch.free, freed_by }
 }
 
 // What `week_with` spends, as measured. Each line of the calendar is tried on each day.
 fn layout_effort(request: Request, dues: [Int], week: Week) -> Int {
-  last = dues.filter(due => week.start < due <= request.ahead.end).max() else week.start
+  days = day_of(last(request, dues)) - day_of(week.start)
   5000
     + 100 * request.tasks.size
-    + 10 * (day_of(last) - day_of(week.start)) * request.calendar.slot_count()
+    + 10 * days * request.calendar.slot_count()
     + 500 * (week.meetings.size + week.hours.size)
 }

@@ -1,9 +1,9 @@
 // Finds deadlines to move, for a week that has no plan.
-import ./deadlines { give_plan, next_day_end }
+import ./cheaper
+import ./deadlines { give_plan, next_day_end, replacing }
 import ./horizon { Request }
 import ./notation { minutes_per_day }
 import ./planner { full_effort, medium_search, short_search }
-import ./spans { Span }
 import ./week { Block, Week }
 
 // A deadline for each of the request's tasks, and the week and the plan that follow. It's settled
@@ -11,18 +11,32 @@ import ./week { Block, Week }
 pub data Slip { dues: List<Int>, week: Week, blocks: List<Block>, is_settled: Bool }
 
 // With the search that comes before it, this takes up to about ten seconds.
-const slip_effort = 17 * full_effort
+const slip_effort = 16 * full_effort
+
+const few_tasks = 8
 
 pub fn find(request: Request, budget: Int = slip_effort) -> Slip? {
   var effort_left = budget
   limits = try loosest(request, edit effort_left)
-  var dues = copy limits
-  put_back(request, edit dues, edit effort_left)
-  shorten(request, edit dues, edit effort_left)
 
-  // Only a full search settles it, but the shorter ones find most of the needless days sooner.
-  _ = settle(request, edit dues, short_search, edit effort_left)
-  _ = settle(request, edit dues, medium_search, edit effort_left)
+  // If even those deadlines were hard to plan, a short search would fail with any others.
+  quick = (3 * (budget - effort_left)).clamp(short_search, full_effort)
+  var dues = copy limits
+  put_back(request, edit dues, quick, edit effort_left)
+
+  // With few tasks, the cheapest moves are within reach. With many, the effort is better spent on
+  // making sure that each move is needed.
+  share = if deadlines.moved(request, limits).size <= few_tasks { budget / 8 } else { budget / 32 }
+
+  // Only a full search settles it, but the shorter ones find most of what can be saved sooner.
+  for allowed in [quick, max(quick, medium_search)] {
+    is_fewer =
+      cheaper.improve(request, edit dues, :fewer_moves, limits, allowed, share, edit effort_left)
+    if is_fewer or allowed == quick { shorten(request, edit dues, allowed, edit effort_left) }
+    _ = cheaper.improve(request, edit dues, :less_delay, limits, allowed, share, edit effort_left)
+    _ = settle(request, edit dues, allowed, edit effort_left)
+  }
+
   is_settled = settle(request, edit dues, full_effort, edit effort_left)
 
   week = deadlines.week_with(request, dues)
@@ -36,8 +50,7 @@ pub fn find(request: Request, budget: Int = slip_effort) -> Slip? {
 // ahead, which is slow to lay out, so this starts with a year past the last deadline.
 fn loosest(request: Request, edit effort_left: Int) -> List<Int>? {
   written = deadlines.as_written(request)
-  Span { start, end } = request.ahead
-  last = next_day_end(written.filter(due => start < due <= end).max() else start)
+  last = next_day_end(deadlines.last(request, written))
   var tried = written, days = 365
   loop {
     dues = deadlines.furthest(request, last + days * minutes_per_day)
@@ -54,22 +67,22 @@ fn smallest_first(request: Request, dues: [Int]) -> List<Int> {
   deadlines.moved(request, dues).sorted_by(i => request.tasks[i].estimate)
 }
 
-// Puts deadlines back, as long as a short search still finds a plan.
-fn put_back(request: Request, edit dues: List<Int>, edit effort_left: Int) {
+// Puts deadlines back, as long as a search with the `allowed` effort still finds a plan.
+fn put_back(request: Request, edit dues: List<Int>, allowed: Int, edit effort_left: Int) {
   for i in smallest_first(request, dues) {
     if effort_left <= 0 { return }
-    fewer = deadlines.replacing(dues, i, request.tasks[i].due)
-    if give_plan(request, fewer, short_search, edit effort_left) { dues = fewer }
+    fewer = replacing(dues, i, request.tasks[i].due)
+    if give_plan(request, fewer, allowed, edit effort_left) { dues = fewer }
   }
 }
 
-// Brings the new deadlines as near as a short search allows. It starts with all of them together,
+// Brings the new deadlines as near as still gives a plan. It starts with all of them together,
 // and goes on by halves, so that none is left far off if the effort runs out.
-fn shorten(request: Request, edit dues: List<Int>, edit effort_left: Int) {
+fn shorten(request: Request, edit dues: List<Int>, allowed: Int, edit effort_left: Int) {
   var groups = Deque<List<Int>>()
   groups.push_back(smallest_first(request, dues))
   while groups.pop_front() is some(group) {
-    shorten_group(request, edit dues, group, edit effort_left)
+    shorten_group(request, edit dues, group, allowed, edit effort_left)
     if group.size > 1 {
       groups.push_back(copy group[..group.size / 2])
       groups.push_back(copy group[group.size / 2..])
@@ -78,14 +91,20 @@ fn shorten(request: Request, edit dues: List<Int>, edit effort_left: Int) {
 }
 
 // Bisects for the fewest days that any of these tasks needs, beyond the least that it could move.
-fn shorten_group(request: Request, edit dues: List<Int>, group: [Int], edit effort_left: Int) {
+fn shorten_group(
+  request: Request,
+  edit dues: List<Int>,
+  group: [Int],
+  allowed: Int,
+  edit effort_left: Int,
+) {
   nearest = group.map(i => (i, next_day_end(max(request.tasks[i].due, request.ahead.start))))
   var low = 0, high = nearest.map(((i, due)) => (dues[i] - due) / minutes_per_day).max() else return
   while low < high and effort_left > 0 {
     days = (low + high) / 2
     var nearer = copy dues
     for (i, due) in nearest { nearer[i] = min(dues[i], due + days * minutes_per_day) }
-    if give_plan(request, nearer, short_search, edit effort_left) {
+    if give_plan(request, nearer, allowed, edit effort_left) {
       dues = nearer
       high = days
     } else {
@@ -97,7 +116,9 @@ fn shorten_group(request: Request, edit dues: List<Int>, group: [Int], edit effo
 // Takes back moves and their last days, until a search with the `allowed` effort finds no plan with
 // any one of those taken back. Returns false if the effort runs out first.
 fn settle(request: Request, edit dues: List<Int>, allowed: Int, edit effort_left: Int) -> Bool {
-  var untried = deadlines.moved(request, dues), tried = List<Int>()
+  // The longest delays are likeliest to give, and each that does wastes the tries before it.
+  var untried = deadlines.moved(request, dues).sorted_by(i => dues[i] - request.tasks[i].due)
+  var tried = List<Int>()
   while untried.pop() is some(task) {
     if effort_left <= 0 { return false }
     if earlier_due(request, dues, task, allowed, edit effort_left) is some(due) {
@@ -115,7 +136,7 @@ fn settle(request: Request, edit dues: List<Int>, allowed: Int, edit effort_left
   true
 }
 
-// The task's old deadline, or else the day before its new one, if that gives a plan.
+// The day before the task's new deadline, or else its old one, if that gives a plan.
 fn earlier_due(
   request: Request,
   dues: [Int],
@@ -123,14 +144,15 @@ fn earlier_due(
   allowed: Int,
   edit effort_left: Int,
 ) -> Int? {
-  (was, day_before) = (request.tasks[task].due, dues[task] - minutes_per_day)
-  if give_plan(request, deadlines.replacing(dues, task, was), allowed, edit effort_left) {
-    return was
+  was = request.tasks[task].due
+  day_before = max(dues[task] - minutes_per_day, was)
+  if give_plan(request, replacing(dues, task, day_before), allowed, edit effort_left) {
+    return day_before
   }
 
-  if day_before <= was { return none }
-  if give_plan(request, deadlines.replacing(dues, task, day_before), allowed, edit effort_left) {
-    return day_before
+  if day_before > was
+      and give_plan(request, replacing(dues, task, was), allowed, edit effort_left) {
+    return was
   }
 
   none

@@ -1,0 +1,139 @@
+// Looks for cheaper moves than some that are known to give a plan.
+//
+// It starts from deadlines that give none, asks the planner what's in the way, and branches on
+// which of those tasks moves. Given enough effort, it tries every choice that could be cheaper.
+import ./deadlines { Obstacle, next_day_end }
+import ./horizon { Request }
+import ./spans { Span }
+import ./timeline { Timeline }
+
+// For fewer moves, each goes as far as it may. For less delay, each goes a working day at a time.
+pub type Goal = fewer_moves | less_delay
+
+// The fields are in order of importance. The lists are in the task file's order, and `lines` is
+// negated, so that a task that's lower in the file costs less.
+data Cost { moves: Int, delay: Int, lines: List<Int>, delays: List<Int> }
+
+Cost is Ordered
+
+type Search {
+  request: read Request,
+  goal: Goal,
+  // The furthest that each deadline may move, and the working hours until then.
+  limits: [Int],
+  working: Timeline,
+  // The effort for each try.
+  allowed: Int,
+  effort_left: Int,
+  best: List<Int>,
+  best_cost: Cost,
+  // These deadlines stay where they are, since an earlier branch has tried moving them.
+  is_held: List<Bool>,
+}
+
+// One way to go on, which moves a task's deadline to `due`. It's new if the task hasn't moved yet.
+data Step { task: Int, due: Int, delay: Int, is_new: Bool, frees: Int }
+
+// Returns whether it changed `dues`. It stops at `share` of the effort.
+pub fn improve(
+  request: Request,
+  edit dues: List<Int>,
+  goal: Goal,
+  limits: [Int],
+  allowed: Int,
+  share: Int,
+  edit effort_left: Int,
+) -> Bool {
+  period = Span { start: request.ahead.start, end: deadlines.last(request, limits) }
+  var search = Search {
+    request,
+    goal,
+    limits,
+    working: Timeline(request.calendar.hours_in(period)),
+    allowed,
+    effort_left: share,
+    best: dues,
+    best_cost: cost(request, dues),
+    is_held: List.filled(dues.size, false),
+  }
+
+  if goal is :less_delay { search.replace_one_by_one() }
+  search.explore(deadlines.as_written(request))
+  effort_left -= share - search.effort_left
+  replace(edit dues, search.best) != dues
+}
+
+fn cost(request: Request, dues: [Int]) -> Cost {
+  moved = deadlines.moved(request, dues)
+  delays = moved.map(i => dues[i] - request.tasks[i].due)
+  lines = moved.map(i => -request.tasks[i].line)
+  Cost { moves: moved.size, delay: delays.sum(), lines, delays }
+}
+
+// Looks for something cheaper in place of each of the best moves. With many tasks, there's only
+// effort for this, and the whole search would never get past its first few branches.
+fn Search.replace_one_by_one(edit self) {
+  var untried = deadlines.moved(@request, @best)
+  while @effort_left > 0 and untried.pop() is some(task) {
+    before = copy @best
+    @explore(deadlines.replacing(before, task, @request.tasks[task].due))
+    if @best != before { untried = deadlines.moved(@request, @best) }
+  }
+}
+
+// Tries these deadlines, and if they give no plan, the later ones that might.
+fn Search.explore(edit self, take dues: List<Int>) {
+  if @effort_left <= 0 { return }
+  spent = cost(@request, dues)
+  obstacle = deadlines.obstacle(@request, dues, @allowed, edit @effort_left) else {
+    if spent < @best_cost {
+      @best = dues
+      @best_cost = spent
+    }
+
+    return
+  }
+
+  steps = List
+    .filled_by(dues.size, task => @step(dues, obstacle, task))
+    .filter_map(step => step)
+    .filter(step => @can_afford(spent, step))
+    .sorted_by(step => (-step.frees, -@request.tasks[step.task].line))
+  for at, step in steps {
+    if @effort_left <= 0 or @most_freed(spent, steps[at..]) < obstacle.shortfall { break }
+    if @can_afford(spent, step) { @explore(deadlines.replacing(dues, step.task, step.due)) }
+    @is_held[step.task] = true
+  }
+
+  for step in steps { @is_held[step.task] = false }
+}
+
+// It's none if the task can't move, or if that wouldn't help.
+fn Search.step(self, dues: [Int], obstacle: Obstacle, task: Int) -> Step? {
+  frees = obstacle.freed_by[task]
+  if frees == 0 or @is_held[task] { return none }
+  due = match @goal {
+    :fewer_moves => @limits[task]
+    :less_delay => next_day_end((try @working.forward(dues[task], 1)) - 1)
+  }
+
+  if not (dues[task] < due <= @limits[task]) { return none }
+  Step { task, due, delay: due - dues[task], is_new: dues[task] == @request.tasks[task].due, frees }
+}
+
+// How many more tasks could move, if the goal is still to be met.
+fn Search.spare_moves(self, spent: Cost) -> Int {
+  @best_cost.moves - spent.moves - if @goal is :fewer_moves { 1 } else { 0 }
+}
+
+fn Search.can_afford(self, spent: Cost, step: Step) -> Bool {
+  @spare_moves(spent) >= (if step.is_new { 1 } else { 0 })
+    and (@goal is :fewer_moves or spent.delay + step.delay <= @best_cost.delay)
+}
+
+// The most that these steps could free with the spare moves. Those that free the most come first.
+fn Search.most_freed(self, spent: Cost, steps: [Step]) -> Int {
+  new = steps.filter(step => step.is_new)
+  new.first_items(max(@spare_moves(spent), 0)).sum(step => step.frees)
+    + steps.filter(step => not step.is_new).sum(step => step.frees)
+}

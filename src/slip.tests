@@ -1,0 +1,110 @@
+import random
+import ./calendar
+import ./spans { Span }
+import ./task_file
+import ./week { Task }
+
+const monday = notation.parse_start("2027-01-11") else 0
+
+fn request_for(task_lines: [Text], calendar_text: Str, days: Int) -> Request {
+  Request {
+    tasks: task_file.parse(task_lines.join("\n"), 10),
+    calendar: calendar.parse(calendar_text),
+    ahead: Span { start: monday, end: monday + days * 1440 },
+  }
+}
+
+// Each move, as the task's name and the day of January that it's now due on.
+fn moves_for(task_lines: [Text], calendar_text: Str = "hours mon-fri 09:00-12:00") -> List<Text> {
+  request = request_for(task_lines, calendar_text, 365)
+  found = find(request) else return []
+  expect found.is_settled
+  deadlines.moved(request, found.dues)
+    .map(i => "{request.tasks[i].name} {10 + (found.dues[i] - monday) / 1440}")
+}
+
+test "one long delay is better than two short ones" {
+  expect moves_for(
+    ["a | 3h | min 3h | due 2027-01-11", "b | 1h | due 2027-01-11", "c | 1h | due 2027-01-11"],
+    "hours mon-fri 09:00-12:00\nSync | 2027-01-12..2027-01-27 10:00-10:15",
+  ) == ["a 28"]
+}
+
+test "less delay is better than a task that's lower in the file, and it's counted by the clock" {
+  expect moves_for(["a | 2h | due 2027-01-11", "b | 2h | due 2027-01-11 23:00"]) == ["a 12"]
+}
+
+test "among equals, the tasks that are lowest in the file move, and the lowest moves furthest" {
+  expect moves_for(["a", "b", "c"].map(name => "{name} | 3h | due 2027-01-11")) == ["b 12", "c 13"]
+}
+
+// Up to five tasks and six days, from a Thursday, with every kind of constraint.
+fn small_request(seed: Int) -> Request {
+  var rng = random.new(seed)
+  var lines = List.filled_by(rng.between(2, 5), i => {
+    (halves, day) = (rng.between(1, 7), rng.between(13, 15))
+    var line = "t{i} | {30 * halves}m | due 2027-01-{day}"
+    if rng.below(4) == 0 { line.add(" {rng.between(10, 13)}:00") }
+    if rng.below(3) == 0 { line.add(" | min {30 * rng.between(1, halves)}m") }
+    if rng.below(4) == 0 { line.add(" | focus") }
+    if rng.below(5) == 0 { line.add(" | review {rng.between(1, 3)}h") }
+    if rng.below(8) == 0 { line.add(" | from 2027-01-{day} 09:30") }
+    if i > 0 and rng.below(4) == 0 { line.add(" | after t{rng.below(i)}") }
+    line + match rng.below(10) {
+      0 => " | firm"
+      1 => " | latest 2027-01-{day + rng.below(6)}"
+      else => ""
+    }
+  })
+
+  rng.shuffle(edit lines)
+  hour = rng.between(10, 13)
+  meeting = "Sync | {["thu", "fri", "mon", "mon-fri"][rng.below(4)]} {hour}:00-{hour}:30"
+  whole = request_for(lines, "hours mon-fri 09:00-14:00\n{meeting}", 9)
+  Request { ..whole, ahead: Span { ..whole.ahead, start: monday + 3 * 1440 } }
+}
+
+// Every way to leave or move the deadlines, by README.md's rules.
+fn all_choices(request: Request) -> List<List<Int>> {
+  day_ends = List.filled_by(11, day => request.ahead.end - day * 1440)
+  var choices: List<List<Int>> = [[]]
+  for task in request.tasks {
+    later = day_ends.filter(end => max(task.due, request.ahead.start) < end <= task.latest)
+    choices = choices.flat_map(dues => (later + [task.due]).map(due => dues + [due]))
+  }
+
+  choices
+}
+
+// Lower is better, by README.md's and NOTES.md's rules.
+fn rank(request: Request, dues: [Int]) -> (Int, Int, List<Bool>, List<Int>) {
+  var delays = List.filled(dues.size, 0)
+  for i, task in request.tasks { delays[task.line - 1] = dues[i] - task.due }
+  (delays.count(delay => delay > 0), delays.sum(), delays.map(delay => delay > 0), delays)
+}
+
+// The search is short, since there are thousands of choices to try.
+fn is_planned(request: Request, dues: [Int]) -> Bool {
+  tasks = List.filled_by(dues.size, i => Task { ..request.tasks[i], due: dues[i] })
+  planner.finds_plan(Request { ..request, tasks }.selection().week, short_search)
+}
+
+test "with a few tasks, the moves are the best that trying every choice finds" {
+  set_time_limit(120s)
+  var several = 0, hopeless = 0
+  for seed in 0..300 {
+    request = small_request(seed)
+    if is_planned(request, deadlines.as_written(request)) { continue }
+    in_order = all_choices(request).sorted_by(dues => rank(request, dues))
+    best = in_order.first_where(dues => is_planned(request, dues))
+    expect find(request).map(found => (found.dues, found.is_settled))
+      == best.map(dues => (dues, true))
+    if best is some(dues) {
+      if rank(request, dues).0 > 1 { several += 1 }
+    } else {
+      hopeless += 1
+    }
+  }
+
+  expect several > 100 and hopeless > 20
+}
