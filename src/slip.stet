@@ -16,13 +16,14 @@ const slip_effort = 16 * full_effort
 const few_tasks = 8
 
 pub fn find(request: Request, budget: Int = slip_effort) -> Slip? {
-  var effort_left = budget
-  limits = try loosest(request, edit effort_left)
+  var for_loosest = budget / 4, for_putting_back = budget / 2
+  limits = try loosest(request, edit for_loosest)
 
   // If even those deadlines were hard to plan, a short search would fail with any others.
-  quick = (3 * (budget - effort_left)).clamp(short_search, full_effort)
+  quick = (3 * (budget / 4 - for_loosest)).clamp(short_search, full_effort)
   var dues = copy limits
-  put_back(request, edit dues, quick, edit effort_left)
+  put_back(request, edit dues, quick, edit for_putting_back)
+  var effort_left = budget / 4 + for_loosest + for_putting_back
 
   // With few tasks, the cheapest moves are within reach. With many, the effort is better spent on
   // making sure that each move is needed.
@@ -67,12 +68,28 @@ fn smallest_first(request: Request, dues: [Int]) -> List<Int> {
   deadlines.moved(request, dues).sorted_by(i => request.tasks[i].estimate)
 }
 
-// Puts deadlines back, as long as a search with the `allowed` effort still finds a plan.
+// Puts deadlines back, as long as a search with the `allowed` effort still finds a plan. It tries a
+// batch at a time, and splits one that doesn't fit.
 fn put_back(request: Request, edit dues: List<Int>, allowed: Int, edit effort_left: Int) {
-  for i in smallest_first(request, dues) {
-    if effort_left <= 0 { return }
-    fewer = replacing(dues, i, request.tasks[i].due)
-    if give_plan(request, fewer, allowed, edit effort_left) { dues = fewer }
+  ahead = smallest_first(request, dues).filter(i => request.tasks[i].due > request.ahead.start)
+  var batches: List<List<Int>> = [ahead]
+  while effort_left > 0 and batches.pop() is some(batch) {
+    if batch.is_empty() { continue }
+    var fewer = copy dues
+    for i in batch { fewer[i] = request.tasks[i].due }
+    obstacle = deadlines.obstacle(request, fewer, allowed, edit effort_left) else {
+      dues = fewer
+      continue
+    }
+
+    in_the_way = batch.filter(i => obstacle.freed_by[i] > 0)
+    if 0 < in_the_way.size < batch.size {
+      batches.push(in_the_way)
+      batches.push(batch.filter(i => obstacle.freed_by[i] == 0))
+    } else if batch.size > 1 {
+      batches.push(copy batch[batch.size / 2..])
+      batches.push(copy batch[..batch.size / 2])
+    }
   }
 }
 

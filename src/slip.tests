@@ -3,6 +3,7 @@ import ./calendar
 import ./spans { Span }
 import ./task_file
 import ./week { Task }
+import ./report
 
 const monday = notation.parse_start("2027-01-11") else 0
 
@@ -107,4 +108,25 @@ test "with a few tasks, the moves are the best that trying every choice finds" {
   }
 
   expect several > 100 and hopeless > 20
+}
+
+test "a search that's cut short says so, and its moves are still allowed and give a plan" {
+  var cut_short = 0
+  for seed in 0..100 {
+    request = small_request(seed)
+    if is_planned(request, deadlines.as_written(request)) { continue }
+    found = find(request, seed % 4 * 50_000) else continue
+    warning = "\n\nSome of these may move more than needed.\n\n"
+    (list, some(rest)) = report.slipped(request, found).cut_text(warning) else {
+      expect found.is_settled
+      continue
+    }
+
+    cut_short += 1
+    expect not found.is_settled and all_choices(request).has(found.dues)
+    expect list.lines().size == 1 + rank(request, found.dues).0
+    expect rest == report.plan(found.week, found.blocks) and is_planned(request, found.dues)
+  }
+
+  expect cut_short > 30
 }

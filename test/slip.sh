@@ -1,0 +1,73 @@
+#!/bin/sh
+# Gives the built program, $PROGRAM, --slip and a year of tasks, and sees that it answers in time.
+set -eu
+
+# Each run takes up to 10 seconds of CPU time, or twice that without --thorough. The rest is for a
+# slower machine.
+ulimit -t 50
+
+cat > calendar <<'END'
+hours mon-fri 09:00-12:00 13:00-17:00
+Standup  | mon-fri 09:45-10:00
+Planning | mon 14:00-15:00
+Talk     | tue,thu 15:00-16:30 | optional
+Coffee   | mon,wed 16:30-17:00 | optional
+END
+
+fail() {
+  echo "${PWD##*/}: $1, but got: $(head -5 out)"
+  exit 1
+}
+
+plan() {
+  "$PROGRAM" "$@" ../calendar --from 2027-01-01 --days 730
+}
+
+# Cuts some minutes of work into a number of tasks, which are due all through 2027.
+write_year() {
+  awk -v minutes="$1" -v count="$2" 'BEGIN {
+    for (i = 1; i <= count; i++) {
+      month = int((12 * i + count - 1) / count)
+      printf "task-%d | %dm | due 2027-%02d-28\n", i, minutes / count + i % 7, month
+    }
+  }' > tasks
+}
+
+# Sees that deadlines move, and that writing them into the file gives the plan that was printed.
+check_slip() {
+  code=0
+  plan --slip tasks > out || code=$?
+  [ "$code" = 5 ] || fail "expected exit code 5 and not $code"
+
+  awk 'NR == FNR { if ($2 == "was") now[$1] = $NF; next } $1 in now { $6 = now[$1] } 1' \
+    out tasks > written
+  plan written > followed || fail "expected deadlines that give a plan"
+  sed -n '/^[A-Z][a-z][a-z] 202/,$p' out | cmp -s - followed || fail "expected the same plan"
+}
+
+one_overdue() {
+  write_year 60000 850
+  echo 'late | 1h | due 2026-12-01' >> tasks
+  check_slip
+  [ "$(head -4 out)" = "Moving this deadline gives a plan:
+  late  was Tue 2026-12-01  now Fri 2027-01-01
+
+Fri 2027-01-01" ] || fail "expected just the overdue task to move"
+}
+
+# So many moves can't each be tried in that time.
+too_full() {
+  write_year 84500 1000
+  check_slip
+  grep -qx 'Some of these may move more than needed.' out || fail "expected a warning"
+}
+
+runs=
+for case in one_overdue too_full; do
+  (mkdir "$case" && cd "$case" && "$case") &
+  runs="$runs $!"
+done
+
+status=0
+for run in $runs; do wait "$run" || status=1; done
+exit "$status"
