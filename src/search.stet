@@ -112,10 +112,11 @@ fn Search.try_in_order(edit self) -> Ending {
 
 fn Search.try_at_random(edit self) -> Outcome {
   var rng = random.new(1)
+  length_step = @length_step()
   while @effort_left > 0 {
     spread = 30 << rng.below(10)  // It can swap tasks that are due weeks apart.
     ranks = @ranks(Leads { focus: rng.below(spread) }).map(rank => rank + rng.below(spread))
-    step = if rng.below(2) == 0 { some(@length_step()) } else { none }
+    step = if rng.below(2) == 0 { some(length_step) } else { none }
     if @attempt(ranks, step, dead_ends_per_attempt) is :complete { return :found(@draft.blocks) }
   }
 
