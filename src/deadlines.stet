@@ -16,6 +16,14 @@ pub fn next_day_end(time: Int) -> Int { (day_of(time) + 1) * minutes_per_day }
 
 pub fn as_written(request: Request) -> List<Int> { request.tasks.map(task => task.due) }
 
+// Each deadline stays, or moves later to the end of a day that's within its `latest` and `--days`.
+pub fn are_allowed(request: Request, dues: [Int]) -> Bool {
+  dues.size == request.tasks.size and every i, task in request.tasks {
+    dues[i] == task.due
+      or (task.due < dues[i] <= min(task.latest, request.ahead.end) and dues[i] % 1440 == 0)
+  }
+}
+
 // Moves each deadline as far as it may go, but not past `reach`, which is the end of a day.
 pub fn furthest(request: Request, reach: Int) -> List<Int> {
   limit = min(min(reach, request.ahead.end), end_of_dates)
@@ -30,6 +38,9 @@ pub fn last(request: Request, dues: [Int]) -> Int {
 
 // The positions of the tasks whose deadlines have moved, in the task file's order.
 pub fn moved(request: Request, dues: [Int]) -> List<Int> {
+  claim every i in result { 0 <= i < dues.size }
+  claim every i, due in dues { result.has(i) == (due != request.tasks[i].due) }
+
   List
     .filled_by(dues.size, i => i)
     .filter(i => dues[i] != request.tasks[i].due)
@@ -37,6 +48,11 @@ pub fn moved(request: Request, dues: [Int]) -> List<Int> {
 }
 
 pub fn replacing(dues: [Int], task: Int, due: Int) -> List<Int> {
+  claim result.size == dues.size
+  claim every i, other in dues {
+    result[i] == if i == task { due } else { other }
+  }
+
   var changed = copy dues
   changed[task] = due
   changed
@@ -45,8 +61,14 @@ pub fn replacing(dues: [Int], task: Int, due: Int) -> List<Int> {
 // The week that the command would plan, if these deadlines were written in the task file. It's laid
 // out afresh, since the search's outcome can depend on where the calendar ends.
 pub fn week_with(request: Request, dues: [Int]) -> Week {
-  tasks = List.filled_by(dues.size, i => Task { ..request.tasks[i], due: dues[i] })
-  horizon.select(tasks, request.calendar, request.ahead).week
+  horizon.select(tasks_with(request, dues), request.calendar, request.ahead).week
+}
+
+fn tasks_with(request: Request, dues: [Int]) -> List<Task> {
+  claim result.size == dues.size
+  claim every i, task in result { identical(task, Task { ..request.tasks[i], due: dues[i] }) }
+
+  List.filled_by(dues.size, i => Task { ..request.tasks[i], due: dues[i] })
 }
 
 // Why some deadlines give no plan. At least `shortfall` minutes of work have to go later, and
@@ -73,6 +95,8 @@ pub fn obstacle(request: Request, dues: [Int], allowed: Int, edit effort_left: I
 }
 
 pub fn give_plan(request: Request, dues: [Int], allowed: Int, edit effort_left: Int) -> Bool {
+  claim result == planner.finds_plan(week_with(request, dues), allowed)
+
   obstacle(request, dues, allowed, edit effort_left) is none
 }
 

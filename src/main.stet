@@ -99,9 +99,9 @@ fn answer(request: Request, week: Week, may_slip: Bool) -> (Exit, Text) {
   claim if result.0 is :impossible { validity.has_no_plan(week) }
   claim if result.0 is :planned { not validity.has_no_plan(week) }
   claim (result.0 is :planned) == planner.finds_plan(week, planner.full_effort)
+  claim if result.0 is :slipped { may_slip }
 
-  var effort = planner.full_effort
-  (exit, trouble) = match planner.plan(week, edit effort) {
+  (exit, trouble) = match planner.verdict(week, planner.full_effort) {
     :planned(blocks) => return (:planned, report.plan(week, blocks))
     :impossible(stretches) => (Exit.impossible, report.impossible(week, stretches))
     :fragmented(stretches) => (Exit.no_plan, report.fragmented(week, stretches))

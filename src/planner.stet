@@ -49,11 +49,13 @@ pub fn plan(week: Week, edit effort: Int) -> Verdict {
   }
 }
 
-// Whether the planner finds a plan with this effort. It may miss one that exists.
-pub fn finds_plan(week: Week, allowed: Int) -> Bool {
+pub fn verdict(week: Week, allowed: Int) -> Verdict {
   var effort = allowed
-  plan(week, edit effort) is :planned(_)
+  plan(week, edit effort)
 }
+
+// Whether the planner finds a plan with this effort. It may miss one that exists.
+pub fn finds_plan(week: Week, allowed: Int) -> Bool { verdict(week, allowed) is :planned(_) }
 
 // What the planner spends outside the search, as measured. It compares each task with the calendar,
 // and for each minimum length, with each time at which a stretch could start.

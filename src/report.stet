@@ -64,7 +64,7 @@ pub fn advice(week: Week, found: Relief) -> Text {
 
 // The deadlines that move, and then the plan.
 pub fn slipped(request: Request, found: Slip) -> Text {
-  proved require validity.keeps_promises(found.week, found.blocks)
+  proved require slip.is_true(request, found)
 
   rows: List<List<Text>> = deadlines.moved(request, found.dues).map(i => {
     task = request.tasks[i]

@@ -4,6 +4,7 @@ import ./deadlines { give_plan, next_day_end, replacing }
 import ./horizon { Request }
 import ./notation { minutes_per_day }
 import ./planner { full_effort, medium_search, short_search }
+import ./validity
 import ./week { Block, Week }
 
 // A deadline for each of the request's tasks, and the week and the plan that follow. It's settled
@@ -16,6 +17,29 @@ const slip_effort = 16 * full_effort
 const few_tasks = 8
 
 pub fn find(request: Request, budget: Int = slip_effort) -> Slip? {
+  claim if result is some(found) { is_true(request, found) }
+  claim if result is some(found) {
+    planner.verdict(found.week, full_effort) == :planned(found.blocks)
+  }
+
+  claim if result is some(found) and found.is_settled {
+    every i, task in request.tasks {
+      found.dues[i] == task.due or is_needed(request, found.dues, i, full_effort)
+    }
+  }
+
+  // No task that's due within `--days` drops out of the plan, shrinks, or gets more time than it
+  // may.
+  claim if result is some(found) {
+    every task in request.tasks {
+      task.due > request.ahead.end or any planned in found.week.tasks {
+        planned.name == task.name
+          and planned.estimate == task.estimate
+          and (planned.due == task.due or planned.due <= task.latest)
+      }
+    }
+  }
+
   var for_loosest = budget / 4, for_putting_back = budget / 2
   limits = try loosest(request, edit for_loosest)
 
@@ -39,12 +63,27 @@ pub fn find(request: Request, budget: Int = slip_effort) -> Slip? {
   }
 
   is_settled = settle(request, edit dues, full_effort, edit effort_left)
+  if not deadlines.are_allowed(request, dues) { panic("a deadline was moved where it may not go") }
 
   week = deadlines.week_with(request, dues)
-  var effort = full_effort
-  :planned(blocks) = planner.plan(week, edit effort)
+  :planned(blocks) = planner.verdict(week, full_effort)
     else panic("a plan that's found with some effort is found with more")
   Slip { dues, week, blocks, is_settled }
+}
+
+pub spec fn is_true(request: Request, found: Slip) -> Bool {
+  deadlines.are_allowed(request, found.dues)
+    and found.week == deadlines.week_with(request, found.dues)
+    and validity.keeps_promises(found.week, found.blocks)
+}
+
+// With this deadline put back, or a day earlier but no earlier than it was, and the others left as
+// they are, the `allowed` effort finds no plan.
+pub fn is_needed(request: Request, dues: [Int], task: Int, allowed: Int) -> Bool {
+  was = request.tasks[task].due
+  put_back = deadlines.week_with(request, replacing(dues, task, was))
+  nearer = deadlines.week_with(request, replacing(dues, task, max(dues[task] - 1440, was)))
+  not planner.finds_plan(put_back, allowed) and not planner.finds_plan(nearer, allowed)
 }
 
 // Moves every deadline that may move, far enough to give a plan. `--days` may reach centuries
@@ -133,10 +172,22 @@ fn shorten_group(
 // Takes back moves and their last days, until a search with the `allowed` effort finds no plan with
 // any one of those taken back. Returns false if the effort runs out first.
 fn settle(request: Request, edit dues: List<Int>, allowed: Int, edit effort_left: Int) -> Bool {
+  claim if result {
+    every i, due in dues {
+      due == request.tasks[i].due or is_needed(request, dues, i, allowed)
+    }
+  }
+
   // The longest delays are likeliest to give, and each that does wastes the tries before it.
   var untried = deadlines.moved(request, dues).sorted_by(i => dues[i] - request.tasks[i].due)
   var tried = List<Int>()
   while untried.pop() is some(task) {
+    invariant every i, due in dues {
+      due == request.tasks[i].due or untried.has(i) or tried.has(i)
+    }
+
+    invariant every i in tried { is_needed(request, dues, i, allowed) }
+
     if effort_left <= 0 { return false }
     if earlier_due(request, dues, task, allowed, edit effort_left) is some(due) {
       dues[task] = due
@@ -161,6 +212,8 @@ fn earlier_due(
   allowed: Int,
   edit effort_left: Int,
 ) -> Int? {
+  claim (result is none) == is_needed(request, dues, task, allowed)
+
   was = request.tasks[task].due
   day_before = max(dues[task] - minutes_per_day, was)
   if give_plan(request, replacing(dues, task, day_before), allowed, edit effort_left) {
