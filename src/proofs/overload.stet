@@ -91,6 +91,8 @@ proof fn plan_fits_the_gaps(week: Week, blocks: List<Block>, stretch: Stretch, g
   inside = blocks.filter(block => is_for(stretch.demands, block))
   shortest = max(stretch.shortest_gap, 0)
   plan_meets_all(week, blocks, stretch.demands, stretch.shortest_gap)
+
+  // The stretch's blocks don't overlap, so their minutes can be added up.
   validity.some_stay_apart(blocks, block => is_for(stretch.demands, block))
   prove every demand in stretch.demands {
     every block in blocks_of(blocks, demand.task) {
