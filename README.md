@@ -2,7 +2,8 @@
 
 `focus` fits your tasks into the gaps between your meetings. It charges a warm-up whenever a task
 resumes, gives the long gaps to work that needs concentration, and leaves time for reviews. If the
-deadlines can't all hold, it shows the overloaded days and which optional meetings to skip.
+deadlines can't all hold, it shows the overloaded days and which optional meetings to skip, or
+with `--slip`, which deadlines to move and the plan that follows.
 
 Build it with `stet release -o out/focus`, and then try:
 
@@ -43,9 +44,44 @@ full year, the list is followed by `Some of these may not be needed.`
 | `--from 2027-01-11T13:00` | When the plan starts. The time can be left out. | now |
 | `--warm-up 15m` | The cost of resuming a task that doesn't give its own. | 10m |
 | `--days 14` | The first day counts as one. Tasks due later are listed, but only planned if a nearer one waits for them. | 365 |
+| `--slip` | If there's no plan, move deadlines later until there is. | off |
 
 It exits with 0 for a plan, 1 if the week is impossible, 2 for bad input, 3 if no plan was found
-although no stretch is overloaded, and 4 if the output couldn't be written.
+although no stretch is overloaded, 4 if the output couldn't be written, and 5 for a plan with moved
+deadlines.
+
+## Letting deadlines slip
+`--slip` changes nothing if there's a plan already. Otherwise it moves deadlines until there's one, and
+prints them instead of the stretches and advice. With `Migrate billing` in the tasks, as above:
+
+    Moving this deadline gives a plan:
+      Migrate billing  was Tue 2027-01-12  now Wed 2027-01-13
+
+    Mon 2027-01-11
+      09:00-09:45  Fix login bug    45m, 1h15m to go
+      ...
+
+The moves are in the task file's order. The plan is exactly the one that you'd get by writing them into
+that file. Your files aren't changed.
+
+- Only deadlines change. Every meeting is kept, and each task's other fields hold as always.
+- A new deadline is the end of a day, so one at noon may move to the end of the same day. The review has
+  to end by it. An overdue task moves like any other.
+- A `firm` task never moves, and one with `latest` moves to the end of that day at most. A task that they
+  wait for may still move.
+- No deadline moves past the last day of `--days`, and tasks that are only listed stay so.
+
+Each move is needed, and no longer than needed: if you put one deadline back, or make it a day earlier but
+no earlier than it was, and leave the others, no plan is found. Making sure of that can take about ten
+seconds. If it isn't settled by then, which is rare for a fortnight but usual when dozens have to
+move, the list is followed by `Some of these may move more than needed.`
+
+It favors fewer moves, then less delay in all, by the clock, and then moving tasks that are lower in the
+file. So one long delay is chosen over two short ones, unless `latest` rules it out. With many tasks, the
+choice may not be the best. The same input always gets the same answer.
+
+If no allowed moves are found to give a plan, you get the usual answer and exit code, with
+`No plan was found by moving deadlines, either.` after the advice on meetings.
 
 ## The task file
 Each line is `NAME | ESTIMATE | due DATE`, and then any of the other fields. A length is written as
@@ -64,6 +100,8 @@ begins a name, as in `#412 Fix login`. Otherwise a line that has a `|` is refuse
 | `warm-up 20m` | The cost of resuming this task. |
 | `review 4h` | The working hours to wait after its last block. The wait has to end by the deadline. |
 | `after NAME` | Start only once that task and its review are done. It can be repeated. |
+| `firm` | `--slip` never moves this deadline. |
+| `latest 2027-01-20` | `--slip` moves it to the end of this day at most. It's refused with `firm`, with a time, or if it ends before the deadline. |
 
 ## The calendar
 
@@ -105,6 +143,11 @@ the program never stops on an error.
 - Skipping each of them frees a working minute that skipping just the others wouldn't.
 - Unless you're told that some may not be needed, the search finds no plan if you keep any one of them
   and skip the others. A plan that the search misses may still exist.
+- Exit code 5 only comes with `--slip`, and only if the search finds no plan as the files stand.
+- With `--slip`, the plan is the one that the usual search finds for the same tasks and calendar with just
+  the deadlines changed. No task that's due within `--days` is dropped or has its estimate changed.
+- Unless you're told that some may move more than needed, the search finds no plan if you put any one
+  deadline back, or make it a day earlier but no earlier than it was, and leave the others.
 
 **Checked on every run,** so that a mistake stops the program before it prints. It's proved that the
 checks can't be skipped, and that the first accepts exactly the plans that keep these rules:
@@ -114,6 +157,9 @@ checks can't be skipped, and that the first accepts exactly the plans that keep 
   and their reviews are done. Each task and its review are done by its deadline.
 - A stretch's work and warm-ups exceed its free time.
 - Advice to skip meetings comes from a plan that passed the first check without them.
+- The plan for `--slip` passed the first check with the new deadlines. Each deadline that changed is later
+  than it was, at the end of a day, and within `--days` and its task's limit. Reading that limit from
+  `firm` or `latest` is only tested.
 
 **Only tested:**
 - Reading the files, laying out the calendar and printing. Hundreds of drawn inputs, which use every
@@ -123,6 +169,11 @@ checks can't be skipped, and that the first accepts exactly the plans that keep 
   work than free time" are tested, on those same inputs.
 - That the search finds the advice's plan again when you take the advice, and that in ordinary weeks
   there's time to settle which meetings are needed.
+- That `--slip` lists just the deadlines that moved, and that writing them into the file gives the same
+  text. That's tried on hundreds of drawn inputs, and on a year of tasks. On the drawn ones, there's always
+  time to settle the moves, and taking back any one, or its last day, gives no plan.
+- That `--slip` finds moves when some would help, and the order in which it favors them. On 300 drawn
+  weeks of up to five tasks, it agrees with trying every choice.
 - The preference for long gaps. In drawn weeks with time to spare, other work never takes time that
   waiting focus work could use, and no ordinary task holds up one that focus work waits for. In sample
   weeks up to 70% full, focus work gets the same time as it would alone, if the rest fits around that. In
@@ -132,4 +183,4 @@ checks can't be skipped, and that the first accepts exactly the plans that keep 
   tasks. It can miss a plan that uses almost every minute, or rarely one with room to spare but an awkward
   fit. It then says "No plan found", never "Impossible".
 - That it gives up in about ten seconds. A year that's too full is answered in that time, with 4 tasks or
-  1,000.
+  1,000, and so is one of 1,000 with `--slip`. If `--slip` doesn't help, the advice takes its own time too.

@@ -21,13 +21,19 @@ import ./week { Week }
 //
 // TASKS has a line for each task. Only the first three fields are required:
 //   Fix login | 2h | due 2027-01-12 12:00 | focus | min 1h | review 4h | after Reproduce it
-// With --slip, a deadline may move unless its task is firm, and only as far as its latest:
-//   Audit | 2h | due 2027-01-12 | firm
-//   Docs | 1h | due 2027-01-12 | latest 2027-01-20
 // CALENDAR has your working hours, and a line for each meeting:
 //   hours mon-fri 09:00-12:00 13:00-17:00
 //   Standup | mon-fri 09:30-09:45 | optional | except 2027-01-12
 //   Holiday | 2027-01-18 | closed
+//
+// If there's no plan, --slip lists deadlines to move, and prints the plan that you'd get by writing
+// them into TASKS. Your files aren't changed, and every meeting is kept. A deadline moves to the
+// end of a day within --days, unless its task is firm, and no further than the day of its latest:
+//   Audit | 2h | due 2027-01-12 | firm
+//   Docs | 1h | due 2027-01-12 | latest 2027-01-20
+// Each move is needed, and no longer than needed. If that isn't settled in about ten seconds, it
+// says so. It favors fewer moves, then less delay, then tasks that are lower in the file. If no
+// moves are found to help, it gives the usual answer and exit code, and says that too.
 data Options {
   tasks: cli.File,
   calendar: cli.File,

@@ -36,4 +36,4 @@ expect_exit 2 "$PROGRAM" missing calendar
 expect_text err 'no such file or folder'
 
 expect_exit 0 "$PROGRAM" --help
-expect_text out usage
+for word in usage --slip firm latest; do expect_text out "$word"; done
