@@ -1,13 +1,14 @@
 # Notes
 
 ## Open questions about the spec
-- **With `--slip`, which of two equal choices is "lower in the file" if each moves several tasks?** The one
-  that spares the task nearest the top, so the second and third tasks move and not the first and fourth. If
-  both move the same tasks, the higher one gets the shorter delay.
+- **What if `done` leaves less than the task's own `min`, as in `4h | min 1h | done 3h30m`?** Planning just
+  the rest would break rule 3, so the line is refused, and I'm told to lower `min` or raise the estimate.
+  The other choice is to let that last block be shorter than `min`. With no `min` written, nothing is
+  refused, since the default is never more than the rest.
 
 ## Rules that must always hold
-1. A planned task gets exactly the minutes that I estimated. Warm-up is extra, and is charged each time
-   that the task resumes.
+1. A planned task's work done and work planned add up to exactly the minutes that I estimated. Warm-up is
+   extra, and is charged each time that the task resumes, which includes its first block if some is done.
 2. I'm never booked during a meeting, outside my working hours, or on two things at once.
 3. No block has less work in it than its task's minimum length.
 4. Every deadline holds, with the wait for review included, and nothing starts before what it waits for.
@@ -22,12 +23,15 @@
 9. Writing the new deadlines into my file gives me that same plan.
 10. Each move is needed, and no longer than needed, unless I'm told otherwise: if I put one deadline back,
     or make it a day earlier but no earlier than it was, and leave the others, the program finds no plan.
+11. `done 0m` is the same as no `done`, and a task file with no `done` is planned as it was before that field.
 
 ## Other rules
 - If no plan is found and no stretch is overloaded, the answer is "No plan found". That includes a week
   whose gaps are all too short for a task, where it shows the stretch and the gap length that's lacking.
+  For a task that's partly done, that length is its minimum and its warm-up.
 - A stretch's required work includes the warm-ups that a task would pay even with the longest gaps to
-  itself. They're shown separately.
+  itself. They're shown separately. A task that's partly done is always charged the one for its first
+  block, even if it's overdue or has no gap at all.
 - The plan runs to the last deadline within `--days`, however many weeks that takes.
 - A task beyond `--days` that no nearer one waits for is only listed, and never makes the week
   impossible, however large it is.
@@ -36,7 +40,9 @@
   from 00:00 to 04:00 count as four on the night that has three.
 - A line may end in LF, CR LF or CR. Any white space at its start is ignored, including no-break and
   zero-width spaces and byte-order marks.
-- A task's first block has no warm-up, and warm-up doesn't count toward a block's minimum.
+- A task's first block has no warm-up, unless it's partly done. Warm-up doesn't count toward a block's
+  minimum.
+- A task that's partly done still waits for its `from` and its `after`, and still needs its whole review.
 - A review's wait runs during working hours, and takes none of your time. It runs through meetings and
   all-day events, unless they're `closed`.
 - The agenda shows only days with work in them, so a day that's wholly closed isn't in it.
@@ -58,6 +64,8 @@
 - The advice favors fewer meetings, and then fewer minutes. A different and smaller set may also do.
 - The ten seconds for the advice, and those for `--slip`, are counted in work done, and not timed, so a
   slower machine takes longer.
+- Of two equal choices, `--slip` takes the one that spares the task nearest the top, so the second and third
+  tasks move and not the first and fourth. If both move the same tasks, the higher gets the shorter delay.
 - `--slip` moves no deadline past 9999-12-31, since a later one couldn't be written in the file.
 - If several separate stretches are overloaded, each is shown. Mending them can uncover another.
 - The same files and start always give the same answer.
