@@ -90,7 +90,7 @@ pub fn obstacle(request: Request, dues: [Int], allowed: Int, edit effort_left: I
     :impossible(stretches) | :fragmented(stretches) => overload_of(request, week, stretches[0])
 
     // Any task may be the one in the way, but a large one is likelier.
-    :not_found(_) => Obstacle { shortfall: 1, freed_by: request.tasks.map(task => task.estimate) }
+    :not_found(_) => Obstacle { shortfall: 1, freed_by: request.tasks.map(task => task.rest()) }
   }
 }
 

@@ -39,7 +39,7 @@ pub fn Draft.new(week: Week) -> Draft {
     }),
     clocks,
     windows: tight,
-    left: week.tasks.map(task => task.estimate),
+    left: week.tasks.map(task => task.rest()),
     done_at: List.filled(week.tasks.size, none),
   }
 }
@@ -47,7 +47,7 @@ pub fn Draft.new(week: Week) -> Draft {
 pub fn Draft.is_complete(self) -> Bool { @left.all(minutes => minutes == 0) }
 
 pub fn Draft.next_warm_up(self, task: Int) -> Int {
-  if @left[task] < @tasks[task].estimate { @tasks[task].warm_up } else { 0 }
+  if @left[task] < @tasks[task].rest() { @tasks[task].warm_up } else { 0 }
 }
 
 // Returns when the task may be worked on, or none if it waits for one that's unfinished.

@@ -609,6 +609,47 @@ test "--slip goes as far as --days allows, and no further" with scenarios {
   })
 }
 
+test "a task that's only listed is shown at its rest, and done 0m changes nothing" with scenarios {
+  with_tool(() => {
+    write_file("calendar", "")
+    result = focus(
+      ["Docs | 1h | due 2027-01-11 | done 0m", "Roadmap | 10h | due 2027-03-01 | done 2.5h"],
+      "--days 7",
+    )
+    expect result.exit_code == 0
+    expect result.stdout == """
+      Mon 2027-01-11
+        09:00-10:00  Docs  1h, done
+
+      Task  Work  Warm-up  Review  Done                  Due
+      Docs  1h    -        -       Mon 2027-01-11 10:00  Mon 2027-01-11
+
+      These aren't planned, since they're due too far ahead (see --days):
+        Roadmap  7h30m  due Mon 2027-03-01
+
+      """
+  })
+}
+
+test "just the rest of a task has to fit, and is shown if it's the hardest to" with scenarios {
+  with_tool(() => {
+    started = "9h | min 45m | warm-up 0m | due 2027-01-11 | done 8h15m"
+    expect focus(["a", "b", "c"].map(name => "{name} | {started}")).exit_code == 0
+    awkward = focus(["a", "b", "c", "d"].map(name => "{name} | {started}"))
+    expect awkward.exit_code == 3
+    expect awkward.stdout.contains("  45m  min 45m  due Mon 2027-01-11\n")
+  })
+}
+
+test "a bad done is refused with its file and line" with scenarios {
+  with_tool(() => {
+    expect focus(["Docs | 1h | due 2027-01-11", "Parser | 4h | due 2027-01-13 | done 240m"])
+      == refused(`tasks:2: "done" leaves nothing to plan: raise the estimate or remove the task`)
+    expect focus(["Parser | 4h | due 2027-01-13 | done"])
+      == refused(`tasks:1: done should look like 45m, 2h or 1h30m, not ""`)
+  })
+}
+
 type Weekday = Int where 0 <= it <= 4
 type Units = Int where 1 <= it <= 16
 data SampleMeeting { day: Weekday, start: Units, length: Units }
@@ -784,7 +825,7 @@ test "the sketches reach every answer to --slip" with scenarios {
 const every_task_field = """
   a | 2h | due 2027-01-12 12:00 | from 2027-01-11 | focus | min 1h | warm-up 5m | review 1.5h
   b | 1h30m | due 2027-01-13 | after a | latest 2027-01-14
-  c | 30m | due 2027-01-13 | firm
+  c | 30m | due 2027-01-13 | firm | done 10m
   """
 
 const every_calendar_field = """

@@ -61,10 +61,10 @@ pub spec fn are_required(week: Week, all: [Demand], shortest_gap: Int) -> Bool {
   }
 }
 
-// It's the estimate of one of the week's tasks, which can't be worked on outside the window.
+// It's the rest of one of the week's tasks, which can't be worked on outside the window.
 pub spec fn is_required(week: Week, demand: Demand) -> Bool {
   demand.task < week.tasks.size
-    and demand.work == week.tasks[demand.task].estimate
+    and demand.work == week.tasks[demand.task].rest()
     and windows.confines(week, demand.task, demand.window)
     and any resumes: Int {
       demand.warm_up == week.tasks[demand.task].warm_up * resumes
@@ -102,7 +102,7 @@ fn demand_of(week: Week, free: Timeline, i: Size, window: Span) -> Demand {
   gaps = free.within(window)
   resumes = fewest_resumes(task, gaps)
   proof resumes_are_needed(week, task, window, gaps, resumes)
-  Demand { task: i, window, work: task.estimate, warm_up: task.warm_up * resumes }
+  Demand { task: i, window, work: task.rest(), warm_up: task.warm_up * resumes }
 }
 
 // How often the task would resume even if it had the longest gaps to itself.
@@ -111,9 +111,9 @@ fn fewest_resumes(task: Task, gaps: [Span]) -> Int {
 
   lengths = gaps.map(gap => gap.length()).sorted().reversed()
   prove is_permutation(lengths, gaps.map(gap => gap.end - gap.start))
-  var left = task.estimate, resumes = 0
+  var left = task.rest(), resumes = 0
   for i, length in lengths {
-    invariant left == task.estimate - lengths[..i].sum() + max(i - 1, 0) * task.warm_up
+    invariant left == task.rest() - lengths[..i].sum() + max(i - 1, 0) * task.warm_up
 
     work = if i == 0 { length } else { length - task.warm_up }
     if left <= 0 or work < task.minimum { break }

@@ -38,7 +38,7 @@ pub fn not_found(week: Week, hardest: Int) -> Text {
     + indented([
       [
         task.name,
-        length_text(task.estimate),
+        length_text(task.rest()),
         "min {length_text(task.minimum)}",
         "due {end_text(task.due)}",
       ],
@@ -81,11 +81,7 @@ pub const nothing_slipped = "\nNo plan was found by moving deadlines, either.\n"
 pub fn left_for_later(tasks: [Task]) -> Text {
   if tasks.is_empty() { return "" }
   "\nThese aren't planned, since they're due too far ahead (see --days):\n"
-    + indented(tasks.map(task => [
-      task.name,
-      length_text(task.estimate),
-      "due {end_text(task.due)}",
-    ]))
+    + indented(tasks.map(task => [task.name, length_text(task.rest()), "due {end_text(task.due)}"]))
 }
 
 fn meetings_to_skip(meetings: [Meeting]) -> Text {
@@ -151,7 +147,7 @@ fn demand_row(week: Week, demand: Demand) -> List<Text> {
 data Entry { span: Span, title: Text, detail: Text = "" }
 
 fn agenda(week: Week, blocks: [Block]) -> Text {
-  var entries = List<Entry>(), left = week.tasks.map(task => task.estimate)
+  var entries = List<Entry>(), left = week.tasks.map(task => task.rest())
   for block in blocks {
     task = week.tasks[block.task]
     left[block.task] -= block.work

@@ -188,7 +188,7 @@ fn Search.ranks(self, leads: Leads) -> List<Int> {
 fn Search.length_step(self) -> Int {
   var step = 0
   for task in @draft.tasks {
-    step = step.gcd(task.estimate).gcd(task.minimum).gcd(task.warm_up).gcd(task.review)
+    step = step.gcd(task.rest()).gcd(task.minimum).gcd(task.warm_up).gcd(task.review)
   }
 
   for span in @draft.windows + @draft.clocks.free.spans {

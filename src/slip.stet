@@ -35,6 +35,7 @@ pub fn find(request: Request, budget: Int = slip_effort) -> Slip? {
       task.due > request.ahead.end or any planned in found.week.tasks {
         planned.name == task.name
           and planned.estimate == task.estimate
+          and planned.done == task.done
           and (planned.due == task.due or planned.due <= task.latest)
       }
     }
@@ -104,7 +105,7 @@ fn loosest(request: Request, edit effort_left: Int) -> List<Int>? {
 
 // Keeping the small tasks on time tends to keep the most.
 fn smallest_first(request: Request, dues: [Int]) -> List<Int> {
-  deadlines.moved(request, dues).sorted_by(i => request.tasks[i].estimate)
+  deadlines.moved(request, dues).sorted_by(i => request.tasks[i].rest())
 }
 
 // Puts deadlines back, as long as a search with the `allowed` effort still finds a plan. It tries a

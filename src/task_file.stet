@@ -31,7 +31,7 @@ fn parse_entry(record: Record, usual_warm_up: Int) -> Entry {
   first = record.fields.first() else fail record.error("expected NAME | ESTIMATE | due DATE")
   estimate = length(record, "the estimate", first)
   var due: Int? = none, minimum: Int? = none, not_before = Int.min_value()
-  var warm_up = usual_warm_up, review = 0, needs_focus = false
+  var warm_up = usual_warm_up, review = 0, done = 0, needs_focus = false
   var latest: Int? = none, is_firm = false
   var after = List<Text>(), seen = Set<Text>()
   for field in record.fields[1..] {
@@ -43,13 +43,14 @@ fn parse_entry(record: Record, usual_warm_up: Int) -> Entry {
         else fail record.error("latest should be a date with no time, not \"{value}\"")
       "firm" if value.is_empty() => is_firm = true
       "from" => not_before = notation.parse_start(value) else fail bad_date(record, value)
+      "done" => done = length(record, "done", value)
       "min" => minimum = length(record, "min", value)
       "warm-up" => warm_up = length(record, "warm-up", value)
       "review" => review = length(record, "review", value)
       "after" => after.push(value)
       "focus" if value.is_empty() => needs_focus = true
       else => fail record.error(
-        "expected due, latest, firm, from, min, warm-up, review, after or focus, not \"{field}\""
+        "expected due, latest, firm, from, done, min, warm-up, review, after or focus, not \"{field}\""
       )
     }
   }
@@ -65,13 +66,23 @@ fn parse_entry(record: Record, usual_warm_up: Int) -> Entry {
   }
 
   if estimate == 0 { fail record.error("the estimate has to be at least 1m") }
-  shortest = minimum else min(estimate, if needs_focus { focus_minimum } else { usual_minimum })
+  if done >= estimate {
+    fail record.error("\"done\" leaves nothing to plan: raise the estimate or remove the task")
+  }
+
+  rest = estimate - done
+  shortest = minimum else min(rest, if needs_focus { focus_minimum } else { usual_minimum })
   if not (1 <= shortest <= estimate) { fail record.error("min has to be from 1m to the estimate") }
+  if shortest > rest {
+    left = notation.length_text(rest)
+    fail record.error("\"done\" leaves {left}, which is under min: lower min or raise the estimate")
+  }
 
   task = Task {
     name: record.name,
     line: record.line,
     estimate,
+    done,
     minimum: shortest,
     warm_up,
     needs_focus,

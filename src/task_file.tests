@@ -26,6 +26,32 @@ test "the usual minimum is longer for focus work, and never more than the estima
   expect tasks.map(task => (task.minimum, task.warm_up)) == [(30, 7), (90, 7), (5, 7)]
 }
 
+test "done is kept beside the estimate, and done 0m is the same as none" {
+  line = "a | 4h | due 2027-01-08"
+  expect parse("{line} | done {each("1h30m", "90m", "1.5h")}", 10)
+    == [Task { ..parse(line, 10)[0], done: 90 }]
+  expect parse("{line} | done 0m", 10) == parse(line, 10)
+}
+
+test "the usual minimum is never more than the rest" {
+  lines = ["done 3h59m", "done 3h | focus", "done 2h | focus", "done 3h | min 1h"]
+  tasks = lines.map(fields => parse("a | 4h | due 2027-01-08 | {fields}", 10)[0])
+  expect tasks.map(task => task.minimum) == [1, 60, 90, 60]
+}
+
+test "a done is refused if it isn't a length, is repeated, or leaves too little" {
+  line = "a | 4h | due 2027-01-08"
+  expect error_in("{line} | done 0m | done 1h") == `1: "done" is given twice`
+  expect error_in("{line} | done {each("4h", "240m", "241m")}{each("", " | min 1h")}")
+    == `1: "done" leaves nothing to plan: raise the estimate or remove the task`
+  expect error_in("{line} | {each("min 1h | done 3h1m", "done 3h1m | min 1h")}")
+    == `1: "done" leaves 59m, which is under min: lower min or raise the estimate`
+
+  length = each("", "90", "-1h", "50%", "1d", "0.5m", "1h 30m")
+  expect error_in("{line} | done {length}")
+    == "1: done should look like 45m, 2h or 1h30m, not \"{length}\""
+}
+
 test "a task may wait for ones that come later in the file" {
   tasks = parse(
     "c | 1h | due 2027-01-08 | after a | after b\nb | 1h | due 2027-01-08 | after a\na | 1h | due 2027-01-08",

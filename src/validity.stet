@@ -36,9 +36,10 @@ pub spec fn are_apart(blocks: [Block]) -> Bool {
   }
 }
 
-// The task's own blocks hold exactly its estimate, and each but the first has a warm-up on top.
+// The work done and the task's own blocks add up to exactly its estimate, and each block but the
+// first has a warm-up on top.
 pub spec fn is_worked(task: Task, own: [Block]) -> Bool {
-  own.sum(block => block.work) == task.estimate and every i, block in own {
+  task.done + own.sum(block => block.work) == task.estimate and every i, block in own {
     block.warm_up == if i == 0 { 0 } else { task.warm_up }
   }
 }
@@ -131,9 +132,7 @@ fn are_all_finished(week: Week, blocks: [Block]) -> Bool {
     }
 
     own = blocks.filter(block => block.task == index)
-    if own.sum(block => block.work) != task.estimate or not pays_to_resume(task, own) {
-      return false
-    }
+    if own.sum(block => block.work) != task.rest() or not pays_to_resume(task, own) { return false }
 
     if not is_done_by(week, blocks, index, task.due) { return false }
     for at, earlier in task.after {

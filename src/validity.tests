@@ -49,6 +49,13 @@ test "the work has to equal the estimate" {
   expect not is_valid(sample(), good + [Block { task: 3, start: 250, warm_up: 0, work: 10 }])
 }
 
+test "the work that's done counts toward the estimate" {
+  ship = sample().tasks[1]
+  expect is_valid_for(1, Task { ..ship, estimate: 25, done: 15 })
+  expect not is_valid_for(1, Task { ..ship, estimate: 25, done: 14 })
+  expect not is_valid_for(1, Task { ..ship, minimum: 5, done: 1 })
+}
+
 test "warm-up is charged on resuming, and only then" {
   expect not is_valid_with(1, Block { ..good[1], warm_up: 0 })
   expect not is_valid_with(3, Block { ..good[3], warm_up: 5 })

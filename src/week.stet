@@ -9,6 +9,8 @@ pub data Task {
   // Where it is in the task file.
   line: Int = 0,
   estimate: Int,
+  // How much of the estimate was worked before the plan starts.
+  done: Int = 0,
   // The least work that one block may hold. Warm-up doesn't count toward it.
   minimum: Int,
   // Every block but the task's first begins with this.
@@ -22,7 +24,10 @@ pub data Task {
   review: Int = 0,
   // The positions of the tasks that have to be done before this one starts.
   after: List<Size> = [],
-} where 1 <= minimum <= estimate and warm_up >= 0 and review >= 0
+} where 0 <= done < estimate and 1 <= minimum <= estimate - done and warm_up >= 0 and review >= 0
+
+// The work that's still to be planned.
+pub fn Task.rest(self) -> Int { @estimate - @done }
 
 pub data Meeting { name: Text, span: Span, is_optional: Bool = false }
 
@@ -73,9 +78,9 @@ pub spec fn Week.free_minutes(self, from: Int, to: Int) -> Int {
   range_list(from, to).count(minute => @is_free(minute))
 }
 
-// Whether there are enough free minutes for the task's estimate between the two times.
+// Whether there are enough free minutes for the rest of the task between the two times.
 pub spec fn Week.has_room(self, task: Task, start: Int, end: Int) -> Bool {
-  start <= end and @free_minutes(start, end) >= task.estimate
+  start <= end and @free_minutes(start, end) >= task.rest()
 }
 
 // Whether work that's sent for review at `sent` is back by `time`.

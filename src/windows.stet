@@ -114,7 +114,7 @@ fn earliest_starts(week: Week, clocks: Clocks) -> List<Int> {
 fn earliest_done(task: Task, start: Int, clocks: Clocks) -> Int {
   claim is_done_no_sooner(task, start, clocks, result)
 
-  worked = clocks.free.forward(start, task.estimate) else return task.due
+  worked = clocks.free.forward(start, task.rest()) else return task.due
   clocks.working.forward(worked, task.review) else task.due
 }
 
@@ -127,7 +127,7 @@ fn latest_ends(week: Week, clocks: Clocks) -> List<Int> {
   var ends = week.tasks.map(task => task.due)
   for i, task in reverse week.tasks {
     ends[i] = clocks.working.backward(ends[i], task.review) else week.start
-    latest_start = clocks.free.backward(ends[i], task.estimate) else week.start
+    latest_start = clocks.free.backward(ends[i], task.rest()) else week.start
     for earlier in task.after {
       invariant every j in 0..i { is_reviewed_no_later(week, j, ends[j]) }
       invariant every j in i..ends.size { ends_no_later(week, j, ends[j]) }

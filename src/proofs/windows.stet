@@ -7,7 +7,7 @@ import ../week { Block }
 spec fn is_done_no_sooner(task: Task, start: Int, clocks: Clocks, bound: Int) -> Bool {
   every sent: Int {
     every time: Int {
-      if clocks.free.has_time(start, sent, task.estimate)
+      if clocks.free.has_time(start, sent, task.rest())
           and clocks.working.has_time(sent, time, task.review) {
         time >= bound
       }
@@ -17,7 +17,7 @@ spec fn is_done_no_sooner(task: Task, start: Int, clocks: Clocks, bound: Int) ->
 
 spec fn begins_no_later(clocks: Clocks, task: Task, end: Int, bound: Int) -> Bool {
   every start: Int {
-    if clocks.free.has_time(start, end, task.estimate) { start <= bound }
+    if clocks.free.has_time(start, end, task.rest()) { start <= bound }
   }
 }
 
@@ -42,7 +42,7 @@ proof fn reviewed_before(week: Week, clocks: Clocks, task: Int, later: Int, end:
 
   prove every work: Span {
     if work.end <= end and week.has_room(week.tasks[later], work.start, work.end) {
-      clocks.free.has_time(work.start, end, week.tasks[later].estimate)
+      clocks.free.has_time(work.start, end, week.tasks[later].rest())
     }
   } by {
     spans.minutes_add_up(clocks.free.spans, work.start, work.end, end)
