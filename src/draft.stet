@@ -47,7 +47,11 @@ pub fn Draft.new(week: Week) -> Draft {
 pub fn Draft.is_complete(self) -> Bool { @left.all(minutes => minutes == 0) }
 
 pub fn Draft.next_warm_up(self, task: Int) -> Int {
-  if @left[task] < @tasks[task].rest() { @tasks[task].warm_up } else { 0 }
+  if @left[task] < @tasks[task].rest() {
+    @tasks[task].warm_up
+  } else {
+    @tasks[task].first_warm_up()
+  }
 }
 
 // Returns when the task may be worked on, or none if it waits for one that's unfinished.

@@ -609,6 +609,48 @@ test "--slip goes as far as --days allows, and no further" with scenarios {
   })
 }
 
+test "a task that's partly done starts with a warm-up" with scenarios {
+  with_tool(() => {
+    write_file("calendar", "")
+    result = focus(["Parser | 4h | due 2027-01-13 | done 1h30m"])
+    expect result.exit_code == 0
+    expect result.stdout == """
+      Mon 2027-01-11
+        09:00-11:40  Parser  10m warm-up + 2h30m, done
+
+      Task    Work   Warm-up  Review  Done                  Due
+      Parser  2h30m  10m      -       Mon 2027-01-11 11:40  Wed 2027-01-13
+
+      """
+  })
+}
+
+test "the rest of a task is split and reviewed like any other work" with scenarios {
+  with_tool(() => {
+    write_file("calendar", "hours mon-fri 09:00-12:00")
+    result = focus([
+      "Design | 8h | due 2027-01-13 | focus | warm-up 20m | done 3h | review 1h",
+      "Release | 1h | due 2027-01-13 | after Design",
+    ])
+    expect result.exit_code == 0
+    expect result.stdout == """
+      Mon 2027-01-11
+        09:00-12:00  Design   20m warm-up + 2h40m of focus, 2h20m to go
+
+      Tue 2027-01-12
+        09:00-11:40  Design   20m warm-up + 2h20m of focus, send for review
+
+      Wed 2027-01-13
+        09:40-10:40  Release  1h, done
+
+      Task     Work  Warm-up  Review  Done                  Due
+      Design   5h    40m      1h      Wed 2027-01-13 09:40  Wed 2027-01-13
+      Release  1h    -        -       Wed 2027-01-13 10:40  Wed 2027-01-13
+
+      """
+  })
+}
+
 test "a task that's only listed is shown at its rest, and done 0m changes nothing" with scenarios {
   with_tool(() => {
     write_file("calendar", "")

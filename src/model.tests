@@ -15,7 +15,7 @@ pub fn tiny_week(seed: Int) -> Week {
     Meeting { name: "meeting {i}", span, is_optional: rng.below(3) > 0 }
   })
 
-  tasks = List.filled_by(rng.between(1, 4), i => {
+  var tasks = List.filled_by(rng.between(1, 4), i => {
     estimate = rng.between(1, 6)
     Task {
       name: "task {i}",
@@ -29,6 +29,11 @@ pub fn tiny_week(seed: Int) -> Week {
       after: List.filled_by(i, earlier => Size(earlier)).filter(_ => rng.below(5) == 0),
     }
   })
+
+  for edit task in tasks {
+    done = if rng.below(4) == 0 { rng.between(1, 6) } else { 0 }
+    task = Task { ..task, estimate: task.estimate + done, done }
+  }
 
   hours = [Span { start: 0, end: 9 }, Span { start: 11, end: last_minute }]
   Week { start: 0, hours, meetings, tasks }
@@ -59,7 +64,12 @@ data Progress { worked: Int, ended: Int }
 
 pub fn has_plan(given: Week) -> Bool {
   var tried = Set<(Int, List<Progress>)>()
-  can_finish(given, 0, given.tasks.map(_ => Progress { worked: 0, ended: 0 }), edit tried)
+  can_finish(
+    given,
+    0,
+    given.tasks.map(task => Progress { worked: task.done, ended: 0 }),
+    edit tried,
+  )
 }
 
 fn can_finish(

@@ -10,7 +10,10 @@ fn check_against_model(seed: Int) -> Verdict {
     for i, stretch in stretches {
       expect stretch.free == model.free_minutes(given, stretch.span.start, stretch.span.end)
       expect stretch.required() > stretch.free
-      expect stretch.demands.all(demand => demand.work == given.tasks[demand.task].estimate)
+      for demand in stretch.demands {
+        expect given.tasks[demand.task].done + demand.work == given.tasks[demand.task].estimate
+      }
+
       if i > 0 { expect stretches[i - 1].span.end <= stretch.span.start }
     }
   }

@@ -79,6 +79,20 @@ fn add_reviews(edit rng: random.Rng, edit tasks: List<Task>, ends: [Int], empty:
   }
 }
 
+// The same week, with some tasks begun before it. Each takes as long as it did, warm-up included,
+// so a planted week still has its plan.
+pub fn partly_done(given: Week, seed: Int) -> Week {
+  var rng = random.new(seed)
+  tasks = given.tasks.map(task => {
+    if task.minimum <= task.warm_up or rng.below(3) > 0 { return task }
+    done = rng.between(1, 300)
+    estimate = done + task.estimate - task.warm_up
+    Task { ..task, estimate, done, minimum: task.minimum - task.warm_up }
+  })
+
+  Week { ..given, tasks }
+}
+
 // Chores and focus work that add up to `percent` of the free time, due at an even pace. Unlike a
 // planted week's, their lengths owe nothing to the gaps, and there may be no plan.
 pub fn mixed_week(seed: Int, days: Int, percent: Int) -> Week {

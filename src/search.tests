@@ -101,6 +101,14 @@ test "it finds a plan for weeks and months that are 95% full" {
   }
 }
 
+test "it finds a plan for those too, when some tasks are partly done" {
+  set_time_limit(120s)
+  days = each(5, 20)
+  for seed in 0..40 {
+    expect is_planned(samples.partly_done(samples.planted_week(seed, days, 95), seed))
+  }
+}
+
 fn is_planned(given: Week) -> Bool {
   var effort = planner.full_effort
   find_plan(given, edit effort) is :found(blocks) and validity.is_valid(given, blocks)

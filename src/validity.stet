@@ -36,11 +36,11 @@ pub spec fn are_apart(blocks: [Block]) -> Bool {
   }
 }
 
-// The work done and the task's own blocks add up to exactly its estimate, and each block but the
-// first has a warm-up on top.
+// The work done and the task's own blocks add up to exactly its estimate, and each block that
+// follows some work has a warm-up on top.
 pub spec fn is_worked(task: Task, own: [Block]) -> Bool {
   task.done + own.sum(block => block.work) == task.estimate and every i, block in own {
-    block.warm_up == if i == 0 { 0 } else { task.warm_up }
+    block.warm_up == if i == 0 and task.done == 0 { 0 } else { task.warm_up }
   }
 }
 
@@ -147,7 +147,7 @@ fn are_all_finished(week: Week, blocks: [Block]) -> Bool {
 }
 
 fn pays_to_resume(task: Task, own: [Block]) -> Bool {
-  own[0].warm_up == 0 and own[1..].all(block => block.warm_up == task.warm_up)
+  own[0].warm_up == task.first_warm_up() and own[1..].all(block => block.warm_up == task.warm_up)
 }
 
 // Whether the task's last block and its review are both over at `time`.

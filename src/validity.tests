@@ -61,6 +61,14 @@ test "warm-up is charged on resuming, and only then" {
   expect not is_valid_with(3, Block { ..good[3], warm_up: 5 })
 }
 
+test "the first block of a task that's partly done has a warm-up too" {
+  var started = sample(), blocks = copy good
+  started.tasks[2] = Task { ..started.tasks[2], estimate: 11, done: 1, warm_up: 5 }
+  expect not is_valid(started, blocks)
+  blocks[2].warm_up = 5
+  expect is_valid(started, blocks)
+}
+
 test "warm-up doesn't count toward the minimum" {
   expect not is_valid_for(0, Task { ..sample().tasks[0], minimum: 21 })
 }

@@ -13,7 +13,7 @@ pub data Task {
   done: Int = 0,
   // The least work that one block may hold. Warm-up doesn't count toward it.
   minimum: Int,
-  // Every block but the task's first begins with this.
+  // A block that resumes the task begins with this.
   warm_up: Int = 0,
   needs_focus: Bool = false,
   not_before: Int = Int.min_value(),
@@ -28,6 +28,11 @@ pub data Task {
 
 // The work that's still to be planned.
 pub fn Task.rest(self) -> Int { @estimate - @done }
+
+// The first block of a task that's partly done resumes it, too.
+pub fn Task.first_warm_up(self) -> Int {
+  if @done > 0 { @warm_up } else { 0 }
+}
 
 pub data Meeting { name: Text, span: Span, is_optional: Bool = false }
 
