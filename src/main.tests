@@ -651,6 +651,56 @@ test "the rest of a task is split and reviewed like any other work" with scenari
   })
 }
 
+const started_and_firm: List<Text> = [
+  "Parser | 5h | due 2027-01-11 12:00 | done 3h | firm",
+  "Docs | 1h | due 2027-01-11 | min 1h",
+]
+
+const mornings_with_talk = "hours mon-fri 09:00-13:00\nTech talk | mon 12:00-13:00 | optional"
+
+test "a stretch and its advice go by the rest of a task and its warm-up" with scenarios {
+  with_tool(() => {
+    write_file("calendar", mornings_with_talk)
+    result = focus(started_and_firm)
+    expect result.exit_code == 1
+    expect result.stdout == """
+      Impossible: the deadlines can't all hold.
+
+      Mon 2027-01-11 needs 3h10m, and has 3h free: 10m short.
+        Parser  2h + 10m warm-up  due Mon 2027-01-11 12:00
+        Docs    1h                due Mon 2027-01-11
+
+      Skipping this optional meeting would free enough time:
+        Mon 2027-01-11  12:00-13:00  Tech talk
+
+      """
+  })
+}
+
+test "--slip goes by the rest of a task and its warm-up" with scenarios {
+  with_tool(() => {
+    write_file("calendar", mornings_with_talk)
+    result = focus(started_and_firm, "--slip")
+    expect result.exit_code == 5
+    expect result.stdout == """
+      Moving this deadline gives a plan:
+        Docs  was Mon 2027-01-11  now Tue 2027-01-12
+
+      Mon 2027-01-11
+        09:00-11:10  Parser       10m warm-up + 2h, done
+        12:00-13:00  (Tech talk)
+
+      Tue 2027-01-12
+        09:00-10:00  Docs         1h, done
+
+      Task    Work  Warm-up  Review  Done                  Due
+      Parser  2h    10m      -       Mon 2027-01-11 11:10  Mon 2027-01-11 12:00
+      Docs    1h    -        -       Tue 2027-01-12 10:00  Tue 2027-01-12
+
+      """
+  })
+}
+
 test "a task that's only listed is shown at its rest, and done 0m changes nothing" with scenarios {
   with_tool(() => {
     write_file("calendar", "")

@@ -67,9 +67,14 @@ pub spec fn is_required(week: Week, demand: Demand) -> Bool {
     and demand.work == week.tasks[demand.task].rest()
     and windows.confines(week, demand.task, demand.window)
     and any resumes: Int {
-      demand.warm_up == week.tasks[demand.task].warm_up * resumes
+      demand.warm_up == warm_ups(week.tasks[demand.task], resumes)
         and must_resume(week, week.tasks[demand.task], demand.window, resumes)
     }
+}
+
+// A task that's partly done pays for its first block, as well as for the resumes after that.
+pub spec fn warm_ups(task: Task, resumes: Int) -> Int {
+  (if task.done > 0 { task.warm_up } else { 0 }) + task.warm_up * resumes
 }
 
 // The task can't be worked in the window with fewer resumes, even if it has the window to itself.
@@ -102,10 +107,11 @@ fn demand_of(week: Week, free: Timeline, i: Size, window: Span) -> Demand {
   gaps = free.within(window)
   resumes = fewest_resumes(task, gaps)
   proof resumes_are_needed(week, task, window, gaps, resumes)
-  Demand { task: i, window, work: task.rest(), warm_up: task.warm_up * resumes }
+  warm_up = task.first_warm_up() + task.warm_up * resumes
+  Demand { task: i, window, work: task.rest(), warm_up }
 }
 
-// How often the task would resume even if it had the longest gaps to itself.
+// How often the task would resume after its first block, even if it had the longest gaps to itself.
 fn fewest_resumes(task: Task, gaps: [Span]) -> Int {
   claim result == 0 or is_too_few(task, gaps, result)
 
@@ -115,7 +121,7 @@ fn fewest_resumes(task: Task, gaps: [Span]) -> Int {
   for i, length in lengths {
     invariant left == task.rest() - lengths[..i].sum() + max(i - 1, 0) * task.warm_up
 
-    work = if i == 0 { length } else { length - task.warm_up }
+    work = length - if i == 0 { task.first_warm_up() } else { task.warm_up }
     if left <= 0 or work < task.minimum { break }
     prove if i > 0 { is_too_few(task, gaps, i) } by { longest_are_too_few(task, gaps, lengths, i) }
     left -= work

@@ -36,6 +36,22 @@ test "warm-ups that no plan can avoid are required too" {
   expect overloads([Task { ..task(111, 0, 160), warm_up: 10 }]) == [(0, 160, 121, 120)]
 }
 
+fn started(rest: Int, due: Int) -> Task {
+  Task { ..task(500 + rest, 0, due), done: 500, warm_up: 10 }
+}
+
+test "a task that's partly done needs a warm-up for its first block, which can force another" {
+  expect overloads([started(50, 60)]) == []
+  expect overloads([started(51, 60)]) == [(0, 60, 61, 60)]
+  expect overloads([started(50, 160), task(60, 0, 160)]) == []
+  expect overloads([started(51, 160), task(50, 0, 160)]) == [(0, 160, 121, 120)]
+}
+
+test "it needs that warm-up even if no gap could hold it" {
+  expect overloads([Task { ..started(60, 60), minimum: 60 }]) == [(0, 60, 70, 60)]
+  expect overloads([started(5, -100)]) == [(0, 0, 15, 0)]
+}
+
 test "a chain that's too long is one stretch" {
   expect overloads([task(70, 0, 160), Task { ..task(70, 0, 160), after: [0] }])
     == [(0, 160, 140, 120)]
