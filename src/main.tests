@@ -677,6 +677,23 @@ test "a stretch and its advice go by the rest of a task and its warm-up" with sc
   })
 }
 
+test "the gap that's lacking for a task that's partly done includes its warm-up" with scenarios {
+  with_tool(() => {
+    write_file("calendar", "hours mon-fri 09:00-10:30")
+    result = focus(["Design | 4h | due 2027-01-12 | focus | done 2h30m"])
+    expect result.exit_code == 3
+    expect result.stdout == """
+      No plan found: there's enough free time, but in gaps that are too short.
+
+      Mon 2027-01-11 to Tue 2027-01-12 needs 1h40m, and has 0m free in gaps of 1h40m or more: 1h40m short.
+        Design  1h30m + 10m warm-up  due Tue 2027-01-12
+
+      There are no optional meetings to skip.
+
+      """
+  })
+}
+
 test "--slip goes by the rest of a task and its warm-up" with scenarios {
   with_tool(() => {
     write_file("calendar", mornings_with_talk)

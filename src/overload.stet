@@ -57,7 +57,8 @@ pub spec fn minutes_in_long(gaps: [Span], shortest: Int) -> Int {
 // No task is counted twice, and none could use a gap that's under `shortest_gap`.
 pub spec fn are_required(week: Week, all: [Demand], shortest_gap: Int) -> Bool {
   all.all_distinct(demand => demand.task) and every demand in all {
-    is_required(week, demand) and week.tasks[demand.task].minimum >= shortest_gap
+    is_required(week, demand)
+      and week.tasks[demand.task].minimum + warm_ups(week.tasks[demand.task], 0) >= shortest_gap
   }
 }
 
@@ -144,15 +145,15 @@ pub fn overloaded(week: Week, clocks: Clocks) -> List<Stretch> {
   short_stretches(week, clocks.free, demands(week, clocks.free, windows.tight(week, clocks)), 1)
 }
 
-// Returns the stretches whose free time is in pieces too short for their tasks. If tasks of several
-// minimum lengths have that trouble, it reports on the shortest.
+// Returns the stretches whose free time is in pieces too short for their tasks. If tasks that need
+// several lengths of gap have that trouble, it reports on the shortest.
 pub fn fragmented(week: Week, clocks: Clocks) -> List<Stretch> {
   proved require week.has_clocks(clocks)
   claim every stretch in result { is_short(week, stretch) }
 
   all = demands(week, clocks.free, windows.tight(week, clocks))
-  for shortest in Set.of(week.tasks.map(task => task.minimum)).keys().sorted() {
-    long_enough = all.filter(demand => week.tasks[demand.task].minimum >= shortest)
+  for shortest in Set.of(week.tasks.map(task => task.shortest_block())).keys().sorted() {
+    long_enough = all.filter(demand => week.tasks[demand.task].shortest_block() >= shortest)
     found = short_stretches(week, clocks.free, long_enough, shortest)
     if not found.is_empty() { return found }
   }

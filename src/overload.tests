@@ -68,6 +68,11 @@ test "gaps that are too short fragment a stretch, but don't overload it" {
   expect fragments([Task { ..long, minimum: 60 }]) == []
 }
 
+test "a gap is too short for a task that's partly done, unless it holds the warm-up too" {
+  expect fragments([Task { ..started(100, 360), minimum: 50 }]) == []
+  expect fragments([Task { ..started(51, 360), minimum: 51 }]) == [(0, 360, 61, 0)]
+}
+
 test "a review that makes a chain too long is reported once" {
   code = Task { ..task(30, 0, 160), review: 70 }
   expect overloads([code, Task { ..task(30, 0, 160), after: [0] }]) == [(0, 20, 30, 20)]

@@ -58,10 +58,10 @@ pub fn verdict(week: Week, allowed: Int) -> Verdict {
 pub fn finds_plan(week: Week, allowed: Int) -> Bool { verdict(week, allowed) is :planned(_) }
 
 // What the planner spends outside the search, as measured. It compares each task with the calendar,
-// and for each minimum length, with each time at which a stretch could start.
+// and for each length of gap that one needs, with each time at which a stretch could start.
 pub fn checking_effort(week: Week) -> Int {
-  minimums = Set.of(week.tasks.map(task => task.minimum)).size
+  lengths = Set.of(week.tasks.map(task => task.shortest_block())).size
   starts = 1 + week.tasks.count(task => task.not_before > week.start or not task.after.is_empty())
   (100 + 10 * week.tasks.size) * (week.tasks.size + week.meetings.size + week.hours.size)
-    + 3 * week.tasks.size * (minimums + 2) * starts
+    + 3 * week.tasks.size * (lengths + 2) * starts
 }

@@ -34,6 +34,9 @@ pub fn Task.first_warm_up(self) -> Int {
   if @done > 0 { @warm_up } else { 0 }
 }
 
+// No gap that's shorter than this is of any use to the task.
+pub fn Task.shortest_block(self) -> Int { @first_warm_up() + @minimum }
+
 pub data Meeting { name: Text, span: Span, is_optional: Bool = false }
 
 // The time to plan, which may be more or less than seven days.
