@@ -84,7 +84,7 @@ fn read_agenda(days: [Paragraph]) -> List<Line> {
 
 // Checks the job's blocks, and returns the row that the closing table should have for it.
 fn check_job(given: Sketch, minutes: Minutes, blocks: [Line], job: Job) -> List<Text> {
-  var left = job.estimate, warm_ups = 0
+  var left = job.rest(), warm_ups = 0
   for i, block in blocks.filter(line => line.title == job.name) {
     expect not minutes.free[block.start..block.end].has(false)
     expect block.start >= (job.from else 0)
@@ -92,7 +92,7 @@ fn check_job(given: Sketch, minutes: Minutes, blocks: [Line], job: Job) -> List<
       expect block.start >= done_at(minutes, blocks, given.job(name))
     }
 
-    warm_up = if i == 0 { 0 } else { given.warm_up_of(job) }
+    warm_up = if i == 0 { given.first_warm_up_of(job) } else { given.warm_up_of(job) }
     work = block.end - block.start - warm_up
     expect work >= job.least_work()
     left -= work
@@ -104,7 +104,7 @@ fn check_job(given: Sketch, minutes: Minutes, blocks: [Line], job: Job) -> List<
   expect left == 0 and done <= job.due
   [
     job.name,
-    length_text(job.estimate),
+    length_text(job.rest()),
     if warm_ups > 0 { length_text(warm_ups) } else { "-" },
     if job.review > 0 { length_text(job.review) } else { "-" },
     end_text(done),
@@ -131,7 +131,7 @@ pub fn before_later_tasks(given: Sketch, stdout: Str) -> List<Paragraph> {
     stdout.cut_text("\nThese aren't planned, since they're due too far ahead (see --days):\n")
   later = given.jobs.filter(job => not given.is_planned(job))
   rows: List<List<Text>> =
-    later.map(job => [job.name, length_text(job.estimate), "due {end_text(job.due)}"])
+    later.map(job => [job.name, length_text(job.rest()), "due {end_text(job.due)}"])
   expect (list else "").lines().map(cells).sorted() == rows.sorted()
   paragraphs(answer)
 }
@@ -215,24 +215,26 @@ pub fn check_stretches(given: Sketch, printed: [Paragraph], is_overload: Bool) {
 // Checks a task's row under a headline, and returns the minutes that it gives.
 fn check_demand(given: Sketch, minutes: Minutes, stretch: Headline, row: [Text]) -> Int {
   job = given.job(row[0])
-  expect given.is_planned(job) and job.least_work() >= stretch.shortest_gap
+  expect given.is_planned(job) and given.least_gap(job) >= stretch.shortest_gap
   (start, end) = (given.earliest_start(minutes, job), given.latest_end(minutes, job))
   expect stretch.start <= start and end <= stretch.end
 
   (work, extra) = row[1].trim_suffix(" warm-up").cut_text(" + ")
-  expect work == length_text(job.estimate)
-  warm_ups = read_length(extra else "0m")
+  expect work == length_text(job.rest())
+  first = given.first_warm_up_of(job)
+  warm_ups = read_length(extra else "0m") - first
+  expect warm_ups >= 0
   if warm_ups > 0 {
     // With any fewer resumes, even the longest gaps are too short.
     (cost, gaps) = (given.warm_up_of(job), minutes.gaps(start, end))
     expect warm_ups % cost == 0 and warm_ups / cost < minutes.gaps(stretch.start, stretch.end).size
     for resumes in 0..warm_ups / cost {
-      expect gaps.first_items(resumes + 1).sum() < job.estimate + resumes * cost
+      expect gaps.first_items(resumes + 1).sum() < job.rest() + first + resumes * cost
     }
   }
 
   expect row[2].split_text(", ").map(note => Text(note)).sorted() == notes(given, job).sorted()
-  job.estimate + warm_ups
+  job.rest() + first + warm_ups
 }
 
 fn notes(given: Sketch, job: Job) -> List<Text> {
@@ -248,16 +250,14 @@ fn notes(given: Sketch, job: Job) -> List<Text> {
 // "No plan found" says that no stretch has more work than free time.
 pub fn check_nothing_is_overloaded(given: Sketch) {
   minutes = given.minutes()
-  needs = given.planned_jobs()
-    .map(job => (given.earliest_start(minutes, job), given.latest_end(minutes, job), job.estimate))
+  needs = given.planned_jobs().map(job => {
+    least = job.rest() + given.first_warm_up_of(job)
+    (given.earliest_start(minutes, job), given.latest_end(minutes, job), least)
+  })
+
   for (from, _, _) in needs {
     for (_, to, _) in needs {
-      work = needs.sum(((start, end, estimate)) => if from <= start and end <= to {
-        estimate
-      } else {
-        0
-      })
-
+      work = needs.sum(((start, end, least)) => if from <= start and end <= to { least } else { 0 })
       expect work <= minutes.gaps(from, to).sum()
     }
   }
@@ -271,7 +271,7 @@ pub fn check_hardest(given: Sketch, printed: [Paragraph]) {
       ["This was the hardest to fit. A smaller min or a later deadline may help:"],
       [
         job.name,
-        length_text(job.estimate),
+        length_text(job.rest()),
         "min {length_text(job.least_work())}",
         "due {end_text(job.due)}",
       ],

@@ -8,6 +8,7 @@ pub const day_count = 14
 pub data Job {
   name: Text,
   estimate: Int,
+  done: Int? = none,
   due: Int,
   is_firm: Bool = false,
   latest: Int? = none,
@@ -69,6 +70,13 @@ pub fn draw(seed: Int) -> Sketch {
       1 => job.latest = job.due.round_up(day_minutes) + rng.below(4) * day_minutes
       else => {}
     }
+  }
+
+  for edit job in drawn.jobs {
+    if rng.below(4) > 0 { continue }
+    done = 15 * rng.below(8)
+    job.estimate += done
+    job.done = done
   }
 
   drawn
@@ -168,6 +176,7 @@ pub fn Sketch.task_file(self) -> Text {
   var text = ""
   for job in @jobs {
     text.add("{job.name} | {job.estimate}m | due {moment(job.due, day_minutes)}")
+    if job.done is some(done) { text.add(" | done {done}m") }
     if job.is_firm { text.add(" | firm") }
     if job.latest is some(latest) { text.add(" | latest {moment(latest, day_minutes)}") }
     if job.needs_focus { text.add(" | focus") }
@@ -206,11 +215,20 @@ pub fn Sketch.job(self, name: Str) -> Job {
   @jobs.first_where(job => job.name == name) else panic("no job is named {name}")
 }
 
+pub fn Job.rest(self) -> Int { @estimate - (@done else 0) }
+
 pub fn Job.least_work(self) -> Int {
-  @minimum else min(@estimate, if @needs_focus { 90 } else { 30 })
+  @minimum else min(@rest(), if @needs_focus { 90 } else { 30 })
 }
 
 pub fn Sketch.warm_up_of(self, job: Job) -> Int { job.warm_up else @warm_up else 10 }
+
+pub fn Sketch.first_warm_up_of(self, job: Job) -> Int {
+  if job.rest() < job.estimate { @warm_up_of(job) } else { 0 }
+}
+
+// The least that a gap has to hold, to be of use to the job.
+pub fn Sketch.least_gap(self, job: Job) -> Int { @first_warm_up_of(job) + job.least_work() }
 
 fn Sketch.horizon(self) -> Int { (@start / day_minutes + (@days else 365)) * day_minutes }
 
@@ -302,7 +320,7 @@ pub fn Sketch.earliest_start(self, minutes: Minutes, job: Job) -> Int {
   var start = max(@start, job.from else 0)
   for name in job.after {
     earlier = @job(name)
-    sent = after(minutes.free, @earliest_start(minutes, earlier), earlier.estimate)
+    sent = after(minutes.free, @earliest_start(minutes, earlier), earlier.rest())
     start = max(start, after(minutes.working, sent, earlier.review))
   }
 
@@ -313,7 +331,7 @@ pub fn Sketch.earliest_start(self, minutes: Minutes, job: Job) -> Int {
 pub fn Sketch.latest_end(self, minutes: Minutes, job: Job) -> Int {
   var done = job.due
   for later in @waiting_for(job) {
-    done = min(done, before(minutes.free, @latest_end(minutes, later), later.estimate))
+    done = min(done, before(minutes.free, @latest_end(minutes, later), later.rest()))
   }
 
   before(minutes.working, done, job.review)

@@ -39,6 +39,14 @@ test "among equals, the tasks that are lowest in the file move, and the lowest m
   expect moves_for(["a", "b", "c"].map(name => "{name} | 3h | due 2027-01-11")) == ["b 12", "c 13"]
 }
 
+test "moving a task that's nearly done frees just its rest and warm-up" {
+  expect moves_for([
+    "a | 2h | due 2027-01-11",
+    "b | 1h10m | due 2027-01-11",
+    "c | 40h | due 2027-01-11 | done 39h30m",
+  ]) == ["b 12"]
+}
+
 // Up to five tasks and six days, from a Thursday, with every kind of constraint.
 fn small_request(seed: Int) -> Request {
   var rng = random.new(seed)
@@ -62,7 +70,12 @@ fn small_request(seed: Int) -> Request {
   hour = rng.between(10, 13)
   meeting = "Sync | {["thu", "fri", "mon", "mon-fri"][rng.below(4)]} {hour}:00-{hour}:30"
   whole = request_for(lines, "hours mon-fri 09:00-14:00\n{meeting}", 9)
-  Request { ..whole, ahead: Span { ..whole.ahead, start: monday + 3 * 1440 } }
+  tasks = whole.tasks.map(task => {
+    done = if rng.below(4) == 0 { 30 * rng.between(1, 10) } else { 0 }
+    Task { ..task, estimate: task.estimate + done, done }
+  })
+
+  Request { ..whole, tasks, ahead: Span { ..whole.ahead, start: monday + 3 * 1440 } }
 }
 
 // Every way to leave or move the deadlines, by README.md's rules.

@@ -25,6 +25,11 @@ write_tasks 850
 "$PROGRAM" tasks calendar --from 2027-01-01 > out
 test "$(grep -cE ', (done|send for review)$' out)" = 850
 
+# The same year with every task partly done, so that its rest and warm-up take as long as it did.
+awk '{ sub(/m$/, "", $4); $4 = $4 + 50 "m"; print $0 " | done 1h" }' tasks > started
+"$PROGRAM" started calendar --from 2027-01-01 > out
+test "$(grep -cE '10m warm-up .*, (done|send for review)$' out)" = 850
+
 write_tasks 1100
 code=0
 "$PROGRAM" tasks calendar --from 2027-01-01 > out || code=$?
