@@ -120,7 +120,8 @@ fn fewest_resumes(task: Task, gaps: [Span]) -> Int {
   prove is_permutation(lengths, gaps.map(gap => gap.end - gap.start))
   var left = task.rest(), resumes = 0
   for i, length in lengths {
-    invariant left == task.rest() - lengths[..i].sum() + max(i - 1, 0) * task.warm_up
+    invariant left
+      == task.rest() - lengths[..i].sum() + if i == 0 { 0 } else { warm_ups(task, i - 1) }
 
     work = length - if i == 0 { task.first_warm_up() } else { task.warm_up }
     if left <= 0 or work < task.minimum { break }

@@ -12,7 +12,7 @@ spec fn is_too_few(task: Task, gaps: [Span], count: Int) -> Bool {
 spec fn is_too_few_at(task: Task, gaps: [Span], count: Int, level: Int) -> Bool {
   level >= task.warm_up
     and count * level + gaps.sum(gap => worth(gap.end - gap.start, level, level))
-      < task.rest() + (count - 1) * task.warm_up
+      < task.rest() + task.first_warm_up() + (count - 1) * task.warm_up
 }
 
 // The level to take is the length of the next longest gap.
@@ -23,7 +23,7 @@ proof fn longest_are_too_few(task: Task, gaps: [Span], lengths: [Int], count: In
   }
 
   require 0 < count < lengths.size, task.warm_up + task.minimum <= lengths[count] <= Int.max_value()
-  require lengths[..count].sum() < task.rest() + (count - 1) * task.warm_up
+  require lengths[..count].sum() < task.rest() + task.first_warm_up() + (count - 1) * task.warm_up
   claim is_too_few(task, gaps, count)
 
   level = lengths[count]

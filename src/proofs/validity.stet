@@ -67,7 +67,8 @@ proof fn worth_until(blocks: [Block], gaps: [Span], time: Int, shortest: Int, al
 pub proof fn warm_ups_add_up(task: Task, own: [Block]) {
   require is_worked(task, own)
   claim own.size > 0
-  claim own.sum(block => block.warm_up + block.work) == task.rest() + (own.size - 1) * task.warm_up
+  claim own.sum(block => block.warm_up + block.work)
+    == task.rest() + task.first_warm_up() + (own.size - 1) * task.warm_up
 
   sum_bounds(own[1..], block => block.warm_up, task.warm_up, task.warm_up)
 }
