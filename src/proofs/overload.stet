@@ -104,8 +104,6 @@ proof fn plan_fits_the_gaps(week: Week, blocks: List<Block>, stretch: Stretch, g
 
   prove every block in inside {
     stretch.span.start <= block.start and end_of(block) <= stretch.span.end
-  } by {
-    prove blocks_of(blocks, block.task).has(block)
   }
 
   validity.blocks_are_worth_less(week, inside, stretch.span, gaps, shortest, 0)
@@ -126,7 +124,6 @@ proof fn plan_meets_all(week: Week, blocks: List<Block>, all: [Demand], shortest
     rest = all[..all.size - 1]
     plan_meets_all(week, blocks, rest, shortest_gap)
     plan_meets(week, blocks, last)
-    filter_sum(blocks, block => block.task == last.task, block => block.warm_up + block.work)
     prove every block in blocks {
       is_for(all, block) == (is_for(rest, block) or block.task == last.task)
     }
