@@ -95,13 +95,26 @@ begins a name, as in `#412 Fix login`. Otherwise a line that has a `|` is refuse
 |-|-|
 | `due 2027-01-12 12:00` | The deadline. Without a time, it's the end of that day. |
 | `from 2027-01-11 13:00` | Don't start before this. Without a time, it's the start of that day. |
+| `done 1h30m` | The work that you did before the plan starts. Only the rest is planned. |
 | `focus` | The task needs concentration, so it gets first call on the long gaps. The tasks that it waits for go next. |
-| `min 1h` | The least work in one block. The default is 30m, or 1h30m with `focus`, or the estimate if that's less. |
+| `min 1h` | The least work in one block. The default is 30m, or 1h30m with `focus`, or the work that's left if that's less. |
 | `warm-up 20m` | The cost of resuming this task. |
 | `review 4h` | The working hours to wait after its last block. The wait has to end by the deadline. |
 | `after NAME` | Start only once that task and its review are done. It can be repeated. |
 | `firm` | `--slip` never moves this deadline. |
 | `latest 2027-01-20` | `--slip` moves it to the end of this day at most. It's refused with `firm`, with a time, or if it ends before the deadline. |
+
+When you replan, keep a started task's estimate, and say how much of it is done:
+
+    Parser | 4h | due 2027-01-13 | done 1h30m
+
+That plans 2h30m. You're resuming the task, so its first block has a warm-up too, which counts in the
+summary and in an overloaded stretch. Wherever the answer gives the task's work, it gives the rest, and the
+advice on meetings and `--slip` go by that. `done 0m` is the same as no `done`.
+
+A `done` that's as long as the estimate or longer is refused: raise the estimate or remove the task. So is
+one that leaves less than a `min` that you wrote, since no block may be shorter: lower `min` or raise the
+estimate.
 
 ## The calendar
 
@@ -131,10 +144,12 @@ the program never stops on an error.
 - Each task reaches the planner unchanged and waiting for the same tasks, unless it's due after the
   cutoff and is listed for later. Working out the cutoff from `--days` is only tested.
 - If the answer is "Impossible", or that the gaps are too short, then no plan keeps the rules below.
-- A stretch lists only your own tasks, each once and at its estimate. None could be worked on outside
-  the stretch, given the start, its `from`, deadline and review, and the tasks before and after it.
+- A stretch lists only your own tasks, each once and at its estimate less what's done. None could be
+  worked on outside the stretch, given the start, its `from`, deadline and review, and the tasks before
+  and after it.
 - A task in a stretch is charged no more warm-ups than it would pay with the gaps to itself. If it
-  wouldn't fit even then, it's charged at most one for each gap that it could resume in.
+  wouldn't fit even then, it's charged at most one for each gap that it could resume in. If it's partly
+  done, it's always charged one for its first block, with or without such a gap.
 - A stretch's free time is a true count of its minutes. If it's given for gaps of some length or more,
   it's a true count of those, and none of the tasks listed could use a shorter one.
 - The same goes for the stretches under "Skipping every optional meeting wouldn't be enough", with just
@@ -145,13 +160,15 @@ the program never stops on an error.
   and skip the others. A plan that the search misses may still exist.
 - Exit code 5 only comes with `--slip`, and only if the search finds no plan as the files stand.
 - With `--slip`, the plan is the one that the usual search finds for the same tasks and calendar with just
-  the deadlines changed. No task that's due within `--days` is dropped or has its estimate changed.
+  the deadlines changed. No task that's due within `--days` is dropped, or has its estimate or its `done`
+  changed.
 - Unless you're told that some may move more than needed, the search finds no plan if you put any one
   deadline back, or make it a day earlier but no earlier than it was, and leave the others.
 
 **Checked on every run,** so that a mistake stops the program before it prints. It's proved that the
 checks can't be skipped, and that the first accepts exactly the plans that keep these rules:
-- In a plan, each task's work equals its estimate, and every block but its first has its warm-up on top.
+- In a plan, each task's work done and work planned add up to exactly its estimate. Every block has its
+  warm-up on top, except the first of a task with nothing done, which has none.
   No block overlaps a meeting or another block, is outside working hours or has less work than its
   minimum. None starts before the plan does, before its `from`, or before the tasks that it's `after`
   and their reviews are done. Each task and its review are done by its deadline.
@@ -177,7 +194,7 @@ checks can't be skipped, and that the first accepts exactly the plans that keep 
 - The preference for long gaps. In drawn weeks with time to spare, other work never takes time that
   waiting focus work could use, and no ordinary task holds up one that focus work waits for. In sample
   weeks up to 70% full, focus work gets the same time as it would alone, if the rest fits around that. In
-  fuller weeks and in months, that sometimes gives way.
+  fuller weeks and in months, that sometimes gives way, as it does in a rare tiny week.
 - That the search finds a plan. On thousands of tiny weeks it agrees with trying everything, and it plans
   sample weeks and months that are 95% full, and ones under 75% full with few gaps that suit their long
   tasks. It can miss a plan that uses almost every minute, or rarely one with room to spare but an awkward

@@ -21,6 +21,9 @@ import ./week { Week }
 //
 // TASKS has a line for each task. Only the first three fields are required:
 //   Fix login | 2h | due 2027-01-12 12:00 | focus | min 1h | review 4h | after Reproduce it
+// If you've started a task, done says how much of it you did before the plan starts. Only the rest
+// is planned and shown, and its first block has a warm-up too:
+//   Parser | 4h | due 2027-01-13 | done 1h30m
 // CALENDAR has your working hours, and a line for each meeting:
 //   hours mon-fri 09:00-12:00 13:00-17:00
 //   Standup | mon-fri 09:30-09:45 | optional | except 2027-01-12

@@ -36,4 +36,4 @@ expect_exit 2 "$PROGRAM" missing calendar
 expect_text err 'no such file or folder'
 
 expect_exit 0 "$PROGRAM" --help
-for word in usage --slip firm latest; do expect_text out "$word"; done
+for word in usage --slip firm latest 'done 1h30m'; do expect_text out "$word"; done
