@@ -133,48 +133,55 @@ Reviews run through your meetings and your own leave. Mark a meeting `closed` if
 isn't working hours, whatever the `hours` lines say, so no review runs in it. It can't also be `optional`.
 
 ## What's proved, checked and tested
-Apart from the one about `closed`, the proofs start from the tasks, working hours and meetings as they
-were read and laid out. They end at the numbers that are handed over to be printed, and don't say that
-the program never stops on an error.
+Here a *stretch* is a run of time that's shown as overloaded, and *the search* is the part that looks for a
+plan. It can miss one, so "the search finds no plan" doesn't mean that none exists.
+
+The proofs take the tasks, working hours and meetings as they were read and laid out on the days, and end
+at the numbers to be printed. Of the layout, only the rule on `closed` is proved. They don't say that the
+program never stops on an error.
 
 **Proved:**
 - The gaps are exactly the working minutes that no meeting takes.
-- No minute of a `closed` meeting, on any of its days, is laid out as working hours. So no work is booked
-  in it, and no review advances.
-- Each task reaches the planner unchanged and waiting for the same tasks, unless it's due after the
-  cutoff and is listed for later. Working out the cutoff from `--days` is only tested.
-- If the answer is "Impossible", or that the gaps are too short, then no plan keeps the rules below.
+- No minute of a `closed` meeting, on any of its days, counts as working hours. So no work is booked in
+  it, and no review advances.
+- Each task reaches the planner unchanged and waiting for the same tasks, unless it's due after the last
+  day to plan and is listed for later. Working out that day from `--days` is only tested.
+- If the answer is "Impossible", or that the gaps are too short, then no plan keeps the rules for a plan,
+  which are under "Checked on every run".
 - A stretch lists only your own tasks, each once and at its estimate less what's done. None could be
   worked on outside the stretch, given the start, its `from`, deadline and review, and the tasks before
   and after it.
 - A task in a stretch is charged no more warm-ups than it would pay with the gaps to itself. If it
   wouldn't fit even then, it's charged at most one for each gap that it could resume in. If it's partly
-  done, it's always charged one for its first block, with or without such a gap.
+  done, it's always charged one for its first block, even with no gap at all.
 - A stretch's free time is a true count of its minutes. If it's given for gaps of some length or more,
   it's a true count of those, and none of the tasks listed could use a shorter one.
-- The same goes for the stretches under "Skipping every optional meeting wouldn't be enough", with just
+- The stretches under "Skipping every optional meeting wouldn't be enough" are just as true, counting only
   the required meetings. No choice of optional ones to skip would give a plan then.
-- The meetings that you're told to skip are optional, and you're only told that there are none if so.
+- The meetings that you're told to skip are optional. "There are no optional meetings" is only said if none
+  falls in the time being planned.
 - Skipping each of them frees a working minute that skipping just the others wouldn't.
 - Unless you're told that some may not be needed, the search finds no plan if you keep any one of them
-  and skip the others. A plan that the search misses may still exist.
+  and skip the others.
 - Exit code 5 only comes with `--slip`, and only if the search finds no plan as the files stand.
-- With `--slip`, the plan is the one that the usual search finds for the same tasks and calendar with just
-  the deadlines changed. No task that's due within `--days` is dropped, or has its estimate or its `done`
-  changed.
+- With `--slip`, no task that's due within `--days` is dropped, or has its estimate or its `done` changed.
+  The plan is the one that the usual search finds once the deadlines have moved.
 - Unless you're told that some may move more than needed, the search finds no plan if you put any one
   deadline back, or make it a day earlier but no earlier than it was, and leave the others.
 
+`--slip` lays out the week again for each choice of deadlines, and its proofs and checks go by that copy.
+That the copy has your calendar, your start and the tasks' other fields is only tested.
+
 **Checked on every run,** so that a mistake stops the program before it prints. It's proved that the
-checks can't be skipped, and that the first accepts exactly the plans that keep these rules:
-- In a plan, each task's work done and work planned add up to exactly its estimate. Every block has its
-  warm-up on top, except the first of a task with nothing done, which has none.
+checks can't be skipped, and that a plan passes exactly when it keeps the rules for a plan.
+- The rules for a plan: each task's work done and work planned add up to exactly its estimate. Every block
+  has its warm-up on top, except the first of a task with nothing done, which has none.
   No block overlaps a meeting or another block, is outside working hours or has less work than its
   minimum. None starts before the plan does, before its `from`, or before the tasks that it's `after`
   and their reviews are done. Each task and its review are done by its deadline.
 - A stretch's work and warm-ups exceed its free time.
-- Advice to skip meetings comes from a plan that passed the first check without them.
-- The plan for `--slip` passed the first check with the new deadlines. Each deadline that changed is later
+- Advice to skip meetings comes from a plan that keeps those rules without them.
+- The plan for `--slip` keeps those rules with the new deadlines. Each deadline that changed is later
   than it was, at the end of a day, and within `--days` and its task's limit. Reading that limit from
   `firm` or `latest` is only tested.
 
@@ -190,7 +197,8 @@ checks can't be skipped, and that the first accepts exactly the plans that keep 
   text. That's tried on hundreds of drawn inputs, and on a year of tasks. On the drawn ones, there's always
   time to settle the moves, and taking back any one, or its last day, gives no plan.
 - That `--slip` finds moves when some would help, and the order in which it favors them. On 300 drawn
-  weeks of up to five tasks, it agrees with trying every choice.
+  weeks of up to five tasks, it agrees with trying every choice. With more tasks and little time to spare,
+  it can find no moves although one would do (see REVIEWS.md).
 - The preference for long gaps. In drawn weeks with time to spare, other work never takes time that
   waiting focus work could use, and no ordinary task holds up one that focus work waits for. In sample
   weeks up to 70% full, focus work gets the same time as it would alone, if the rest fits around that. In
