@@ -102,3 +102,96 @@ README.md called it proved that `--slip` plans "the same tasks and calendar with
 changed". The claims rest on `deadlines.week_with`, which the code shares and which has no claim of its own.
 In a scratch copy where it used an empty calendar, all 118 claims were still proved. The program as
 committed does keep the calendar, so only README.md needs correcting.
+
+## 2027-01-08, at cfef5ff
+A second review of the same code, of what the first left out. Two bugs were found. Both need tasks that can
+only start later in a gap.
+
+### What I tried
+- Small daily tasks with a time in `from`, beside large ones, over 1 to 50 weeks, and with the lines swapped.
+- 6,000 inputs of 1 to 8 weeks, built from a known plan, with `from` times all through the day. A plan was
+  found for each.
+- 2,000 fortnights of reviews and the tasks that wait for them, looking for hours left empty.
+- The advice for 30 drawn weeks, against every smaller set of optional meetings. Taking it always gave a plan.
+- A calendar of 3,000 dated meetings, a break every half hour, a chain of 5,000 tasks, one task after 1,000
+  others, hours around the clock, and `--days` in the millions. The slowest took 15 s, with three running at
+  once.
+- UTF-16 and Latin-1 files, links, pipes, a folder, one file given as both, and calendar lines that are nearly
+  right.
+
+### Bug 1: "No plan found" with days to spare, when two small tasks come at the end of each day
+The calendar is empty, and tasks.txt is what this prints:
+
+    for d in 11 12 13 14 15 18 19 20 21 22 25 26 27 28 29; do
+      echo "Handoff $d | 30m | due 2027-01-$d | from 2027-01-$d 16:30"
+      echo "Triage $d | 30m | due 2027-01-$d | from 2027-01-$d 16:00"
+    done
+    echo "Project | 80h | due 2027-01-29"
+
+Run `focus tasks.txt calendar.txt --from 2027-01-11`.
+
+**The right answer** is a plan, with exit code 0. Project gets 09:00 to 16:00 each day, and is done on Tue
+2027-01-26, three days early. The program prints just that if the two `echo` lines in the loop are swapped.
+README.md allows a miss when a plan "uses almost every minute", or rarely with "an awkward fit". This is 79%
+full, and Project needs only 30m at a time, with seven free hours in a row every day.
+
+**The program** says "No plan found", exits with 3, and suggests a smaller min or a later deadline for
+Project. `min 1m` doesn't help.
+
+- It happens in emptier calendars too. With those two tasks on every weekday, and Project due on the last,
+  it misses 82h in 4 weeks (64% full), 120h in 12 weeks (38%) and 80h in 50 weeks (17%). Each has a plan
+  with the lines swapped.
+- `--slip` then moves a deadline that could stay, with no warning. Above, it moves Triage 14 to the next
+  day, and leaves 09:00 to 16:00 empty on the first three days. With 240h in 12 weeks (62% full), it moves
+  Project by 40 days, from 2027-04-02 to 2027-05-12.
+- The advice names a meeting that could stay. With Project at 77h and `Talk | tue 10:00-11:00 | optional`,
+  it says to skip the talk on 2027-01-26. With the file's lines reversed, there's a plan that keeps it.
+
+### Bug 2: the longest gap is left empty, while focus work that's ready is cut into short ones
+tasks.txt:
+
+    A | 90m | due 2027-01-12 | focus | from 2027-01-11 15:30
+    B | 90m | due 2027-01-13 | focus | from 2027-01-11 14:00
+    Design | 4h30m | due 2027-01-15 | focus
+
+calendar.txt:
+
+    Sync | tue-fri 10:30-11:00
+    Lunch | tue-fri 12:45-13:15
+    Call | tue-fri 15:00-15:15
+
+Run it with `--from 2027-01-11`.
+
+**The right answer** has Design on Monday from 09:00 to 13:30, in one block with no warm-up. Nothing else can
+use that time, and A and B stay where they are. SPEC.md saves long gaps for work that needs concentration,
+and README.md gives it "first call" on them.
+
+**The program** books nothing on Monday until 14:00. It cuts Design into three blocks of 1h30m on Tuesday,
+with 20m of warm-up. Every deadline holds. With Design at 5h, it does use Monday morning.
+
+Ordinary tasks lose hours in the same way, and it takes no `from`. With an empty calendar and these tasks,
+Monday is empty from 10:00 to 16:00, and Parser, which would fit there whole, waits until Tuesday:
+
+    Fix | 30m | due 2027-01-12 | review 7h
+    Docs | 30m | due 2027-01-12 | review 6h
+    Ship fix | 30m | due 2027-01-12 | after Fix
+    Ship docs | 30m | due 2027-01-13 | after Docs
+    Parser | 5h | due 2027-01-15
+
+Each of the 2,000 fortnights had two to five such pairs, and one task of 20h that was ready throughout. In
+376, two hours or more in a row were left empty before that task was done.
+
+### Known gaps, for the owner to decide
+NOTES.md names the first two. I saw each.
+1. **The advice can name more meetings than would do.** In 3 of the 30 weeks, it named one more than the
+   smallest set that gives a plan, with no warning. In one, it named two of 15m where one of 1h would do.
+2. **A short `--days` can hide an overload that has already begun.** With `--from 2027-01-11 --days 5`,
+   `Big | 100h | due 2027-01-18` is only listed, as "due too far ahead", and the exit code is 0.
+3. **Working hours with no break for months can use up the memory.** I don't count it as a bug, since no
+   person works so. With `hours mon-sun 00:00-24:00`, `--from 2027-01-11`, five tasks of 1400h due on
+   2027-12-31, and the two below, which clash, I stopped it at 2 GB after 2 s. With slightly different
+   lengths and no limit, it reached 16 GB and was killed. With weekends or nights off, no input of that kind
+   took over 50 MB.
+
+       a | 61m | due 2027-03-01 12:00 | from 2027-03-01 10:30 | min 61m
+       b | 29m | due 2027-03-01 11:40 | from 2027-03-01 11:00
