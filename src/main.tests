@@ -225,6 +225,91 @@ test "a chore that focus work waits for doesn't cost it the long gap" with scena
   })
 }
 
+test "focus work takes the wait before two tasks that start later" with scenarios {
+  with_tool(() => {
+    write_file(
+      "calendar",
+      """
+        Sync | tue-fri 10:30-11:00
+        Lunch | tue-fri 12:45-13:15
+        Call | tue-fri 15:00-15:15
+        """,
+    )
+    result = focus([
+      "A | 90m | due 2027-01-12 | focus | from 2027-01-11 15:30",
+      "B | 90m | due 2027-01-13 | focus | from 2027-01-11 14:00",
+      "Design | 4h30m | due 2027-01-15 | focus",
+    ])
+    expect result.exit_code == 0
+    expect result.stdout == """
+      Mon 2027-01-11
+        09:00-13:30  Design  4h30m of focus, done
+        14:00-15:30  B       1h30m of focus, done
+        15:30-17:00  A       1h30m of focus, done
+
+      Task    Work   Warm-up  Review  Done                  Due
+      Design  4h30m  -        -       Mon 2027-01-11 13:30  Fri 2027-01-15
+      B       1h30m  -        -       Mon 2027-01-11 15:30  Wed 2027-01-13
+      A       1h30m  -        -       Mon 2027-01-11 17:00  Tue 2027-01-12
+
+      """
+  })
+}
+
+test "a task that's ready takes the wait for two reviews" with scenarios {
+  with_tool(() => {
+    write_file("calendar", "")
+    result = focus([
+      "Fix | 30m | due 2027-01-12 | review 7h",
+      "Docs | 30m | due 2027-01-12 | review 6h",
+      "Ship fix | 30m | due 2027-01-12 | after Fix",
+      "Ship docs | 30m | due 2027-01-13 | after Docs",
+      "Parser | 5h | due 2027-01-15",
+    ])
+    expect result.exit_code == 0
+    expect result.stdout == """
+      Mon 2027-01-11
+        09:00-09:30  Fix        30m, send for review
+        09:30-10:00  Docs       30m, send for review
+        10:00-15:00  Parser     5h, done
+        16:00-16:30  Ship docs  30m, done
+        16:30-17:00  Ship fix   30m, done
+
+      Task       Work  Warm-up  Review  Done                  Due
+      Parser     5h    -        -       Mon 2027-01-11 15:00  Fri 2027-01-15
+      Docs       30m   -        6h      Mon 2027-01-11 16:00  Tue 2027-01-12
+      Fix        30m   -        7h      Mon 2027-01-11 16:30  Tue 2027-01-12
+      Ship docs  30m   -        -       Mon 2027-01-11 16:30  Wed 2027-01-13
+      Ship fix   30m   -        -       Mon 2027-01-11 17:00  Tue 2027-01-12
+
+      """
+  })
+}
+
+test "a chore takes the wait that focus work is too long for" with scenarios {
+  with_tool(() => {
+    write_file("calendar", "hours mon-fri 09:00-11:30 13:00-15:00")
+    result = focus([
+      "Hotfix | 1h | due 2027-01-11 11:30 | from 2027-01-11 10:30",
+      "Docs | 1h30m | due 2027-01-12",
+      "Design | 2h | due 2027-01-12 | focus",
+    ])
+    expect result.exit_code == 0
+    expect result.stdout == """
+      Mon 2027-01-11
+        09:00-10:30  Docs    1h30m, done
+        10:30-11:30  Hotfix  1h, done
+        13:00-15:00  Design  2h of focus, done
+
+      Task    Work   Warm-up  Review  Done                  Due
+      Docs    1h30m  -        -       Mon 2027-01-11 10:30  Tue 2027-01-12
+      Hotfix  1h     -        -       Mon 2027-01-11 11:30  Mon 2027-01-11 11:30
+      Design  2h     -        -       Mon 2027-01-11 15:00  Tue 2027-01-12
+
+      """
+  })
+}
+
 test "a review stops while the office is closed, and runs through my own leave" with scenarios {
   with_tool(() => {
     write_file(
