@@ -148,3 +148,19 @@ fn long_task(edit rng: random.Rng, gap: Int, due: Int, position: Int) -> Task {
     after: if position > 0 and rng.below(3) == 0 { [position - 1] } else { [] },
   }
 }
+
+// A mixed week in which many tasks can only start partway through a gap, as they wait for their
+// `from` or for a review. Minimums and warm-ups vary, and a warm-up may be the longer of the two.
+pub fn waiting_week(seed: Int, days: Int, percent: Int) -> Week {
+  var rng = random.new(seed), given = partly_done(mixed_week(seed, days, percent), seed)
+  for i, edit task in given.tasks {
+    day = rng.below(task.due / 1440 + 1)
+    if rng.below(2) == 0 { task.not_before = day * 1440 + 15 * rng.between(36, 58) }
+    if rng.below(5) == 0 { task.review = 30 * rng.between(1, 8) }
+    if i > 0 and rng.below(5) == 0 { task.after = [rng.below(i)] }
+    if rng.below(3) == 0 { task.minimum = min(15 * rng.between(1, 4), task.rest()) }
+    if rng.below(3) == 0 { task.warm_up = 5 * rng.below(7) }
+  }
+
+  given
+}
