@@ -26,7 +26,10 @@
 9. Writing the new deadlines into my file gives me that same plan.
 10. Each move is needed, and no longer than needed, unless I'm told otherwise: if I put one deadline back,
     or make it a day earlier but no earlier than it was, and leave the others, the program finds no plan.
-11. `done 0m` is the same as no `done`, and a task file with no `done` is planned as it was before that field.
+11. `done 0m` is the same as no `done`.
+12. I'm never left idle while work that's planned for later could be done then: no block, or part of one,
+    could move to earlier time that's empty and keep every rule for a plan. A move needn't be made if it
+    adds at least as much warm-up as the work that it brings forward.
 
 ## Other rules
 - If no plan is found and no stretch is overloaded, the answer is "No plan found". That includes a week

@@ -72,9 +72,7 @@ fn candidate_in(draft: Draft, room: Span, task: Int) -> Candidate? {
   if draft.left[task] == 0 { return none }
 
   // One longer block would be better than two in a row.
-  if draft.blocks.last() is some(last) and last.task == task and last.end() == room.start {
-    return none
-  }
+  if draft.would_extend(task, room.start) { return none }
 
   candidate = Candidate {
     task,

@@ -11,6 +11,8 @@ pub type Draft {
   pub readonly windows: List<Span>,
   // The tasks' positions, in order of their windows' ends.
   pub readonly by_deadline: List<Int>,
+  // Groundwork is an ordinary task that focus work waits for, directly or through others.
+  pub readonly is_groundwork: List<Bool>,
   tiers: List<Tier>,
   pub readonly blocks: List<Block> = [],
   // The minutes of work that each task still needs.
@@ -33,6 +35,7 @@ pub fn Draft.new(week: Week) -> Draft {
   Draft {
     tasks: week.tasks,
     by_deadline: List.filled_by(tight.size, i => i).sorted_by(i => tight[i].end),
+    is_groundwork: groundwork(week.tasks),
     tiers: List.filled_by(tier_count, i => {
       shortest = minimums[i * minimums.size / tier_count]
       Tier { shortest, gaps: clocks.free.at_least(shortest) }
@@ -42,6 +45,16 @@ pub fn Draft.new(week: Week) -> Draft {
     left: week.tasks.map(task => task.rest()),
     done_at: List.filled(week.tasks.size, none),
   }
+}
+
+fn groundwork(tasks: [Task]) -> List<Bool> {
+  var is_groundwork = List.filled(tasks.size, false)
+  for i, task in reverse tasks {
+    if not (task.needs_focus or is_groundwork[i]) { continue }
+    for earlier in task.after { is_groundwork[earlier] = not tasks[earlier].needs_focus }
+  }
+
+  is_groundwork
 }
 
 pub fn Draft.is_complete(self) -> Bool { @left.all(minutes => minutes == 0) }
@@ -67,6 +80,11 @@ pub fn Draft.add(edit self, block: Block) {
   if @left[block.task] == 0 {
     @done_at[block.task] = @clocks.working.forward(block.end(), @tasks[block.task].review)
   }
+}
+
+// Whether work on the task at `time` would carry straight on from the last block.
+pub fn Draft.would_extend(self, task: Int, time: Int) -> Bool {
+  @blocks.last() is some(last) and last.task == task and last.end() == time
 }
 
 // Takes back all but the first `count` blocks.

@@ -1,10 +1,10 @@
 // Tests that no plan leaves time empty that later work could have, by trying every move.
+import random
 import ./model
 import ./planner
 import ./samples
-import ./spans { Span }
 import ./validity
-import ./week { Block, Week }
+import ./week { Meeting, Task }
 
 // Puts the blocks in order, joins those of one task that touch, and charges each its warm-up.
 fn tidied(given: Week, rough: [Block]) -> List<Block> {
@@ -82,4 +82,50 @@ test "in full or choppy weeks, no later work could move to time that's left idle
   weeks = List.filled_by(50, seed => samples.planted_week(seed, 5, 95))
     + List.filled_by(50, seed => samples.choppy_week(seed, 5, 60))
   expect weeks.count(given => check_never_idle(given, 5)) > 50
+}
+
+// The search seldom leaves much to fill, so this plans around some meetings, and then cancels them.
+fn check_fills_canceled_meetings(given: Week, seed: Int, step: Int) -> Bool {
+  var rng = random.new(seed)
+  canceled = given.hours.flat_map(day => List.filled_by(rng.below(4), _ => {
+    start = day.start + step * rng.below(day.length() / step)
+    Meeting { name: "canceled", span: Span { start, end: start + step * rng.between(1, 2 * step) } }
+  }))
+
+  busier = Week { ..given, meetings: given.meetings + canceled }
+  :planned(rough) = planner.verdict(busier, 0) else return false
+  blocks = fill(given, rough)
+  expect validity.is_valid(given, blocks) and less_idle(given, blocks, step) is none
+  expect (blocks == rough) == (less_idle(given, rough, step) is none)
+  blocks != rough
+}
+
+test "a plan with holes in it is filled until nothing is left idle, and any other is left alone" {
+  set_time_limit(120s)
+  tiny = List.filled_by(20_000, i => check_fills_canceled_meetings(model.tiny_week(i), i + 1, 1))
+  usual = List.filled_by(
+    300,
+    i => check_fills_canceled_meetings(samples.waiting_week(i, 5, 40), i + 1, 5),
+  )
+  expect tiny.count(has_moved => has_moved) > 1000 and usual.count(has_moved => has_moved) > 100
+}
+
+test "empty time goes to focus work, then to its groundwork, and then to the most urgent task" {
+  chore = Task { name: "task", estimate: 30, minimum: 30, due: 900 }
+  design = Task { ..chore, needs_focus: true }
+  tasks = [chore, Task { ..chore, due: 800 }, chore, design, Task { ..design, after: [2] }]
+  given = Week { start: 0, hours: [Span { start: 0, end: 900 }], meetings: [], tasks }
+  late = List.filled_by(5, task => Block { task, start: 500 + 30 * task, warm_up: 0, work: 30 })
+  expect fill(given, late).map(block => block.task) == [3, 2, 4, 1, 0]
+}
+
+test "work can move to empty time before its task's first block, which then has a warm-up" {
+  hours = [(0, 40), (100, 145), (200, 310)].map(((start, end)) => Span { start, end })
+  task = Task { name: "task", estimate: 145, minimum: 30, warm_up: 10, due: 310 }
+  blocks = fill(Week { start: 0, hours, meetings: [], tasks: [task] }, [
+    Block { task: 0, start: 100, warm_up: 0, work: 45 },
+    Block { task: 0, start: 200, warm_up: 10, work: 100 },
+  ])
+  expect blocks.map(block => (block.start, block.warm_up, block.work))
+    == [(0, 0, 40), (100, 10, 35), (200, 10, 70)]
 }

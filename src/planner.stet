@@ -1,4 +1,5 @@
 // Decides whether a week has a plan, and if it hasn't, says why.
+import ./idle
 import ./overload { Stretch }
 import ./search
 import ./validity
@@ -41,7 +42,8 @@ pub fn plan(week: Week, edit effort: Int) -> Verdict {
   }
 
   match search.find_plan(week, edit effort) {
-    :found(blocks) => {
+    :found(rough) => {
+      blocks = idle.fill(week, rough)
       if not validity.is_valid(week, blocks) { panic("the search made a plan that breaks a rule") }
       :planned(blocks)
     }

@@ -14,7 +14,6 @@ pub type Outcome = found(List<Block>) | not_found(hardest: Int)
 
 type Search {
   draft: Draft,
-  is_groundwork: List<Bool>,
   effort_left: Int,
   // How many dead ends each task has caused.
   blame: List<Int>,
@@ -25,8 +24,7 @@ data Fork { room: Span, block_count: Int, blocks: List<Block>, next: Int = 0 }
 
 type Ending = complete | exhausted | gave_up
 
-// How many minutes of free time a task may jump the queue by. Groundwork is an ordinary task that
-// focus work waits for, directly or through others.
+// How many minutes of free time a task may jump the queue by.
 data Leads { focus: Int = 0, groundwork: Int = 0 }
 
 // These are for the first few attempts. The first puts focus work ahead of everything that can
@@ -67,7 +65,6 @@ fn fork_effort(draft: Draft, blocks: [Block]) -> Int { 100 + 8 * draft.tasks.siz
 pub fn find_plan(week: Week, edit effort: Int) -> Outcome {
   var search = Search {
     draft: Draft(week),
-    is_groundwork: groundwork(week.tasks),
     effort_left: effort - setup_effort(week),
     blame: List.filled(week.tasks.size, 0),
   }
@@ -83,24 +80,13 @@ pub fn find_plan(week: Week, edit effort: Int) -> Outcome {
   outcome
 }
 
-// Whether each task is groundwork.
-fn groundwork(tasks: [Task]) -> List<Bool> {
-  var is_groundwork = List.filled(tasks.size, false)
-  for i, task in reverse tasks {
-    if not (task.needs_focus or is_groundwork[i]) { continue }
-    for earlier in task.after { is_groundwork[earlier] = not tasks[earlier].needs_focus }
-  }
-
-  is_groundwork
-}
-
 fn Search.hardest(self) -> Int {
   @blame.find_max_by(count => count) else panic("no tasks need no blocks")
 }
 
 fn Search.try_in_order(edit self) -> Ending {
   for leads in leads_in_order {
-    if leads.groundwork > 0 and not @is_groundwork.has(true) { continue }
+    if leads.groundwork > 0 and not @draft.is_groundwork.has(true) { continue }
     if @attempt(@ranks(leads), none, dead_ends_per_attempt) is :complete { return :complete }
   }
 
@@ -172,7 +158,7 @@ fn Search.ranks(self, leads: Leads) -> List<Int> {
 
   // Groundwork's lead never takes it past focus work.
   for i, edit rank in ranks {
-    if not @is_groundwork[i] { continue }
+    if not @draft.is_groundwork[i] { continue }
     var led = rank - leads.groundwork
     for ahead in focus_ranks {
       if ahead <= rank { led = max(led, ahead + 1) }

@@ -43,13 +43,7 @@ test "groundwork waits for a chore whose deadline needs the gap" {
 
 test "in no attempt does groundwork's lead take it past focus work" (seed: u16) {
   given = samples.planted_week(seed, 10, 80)
-  search = Search {
-    draft: Draft(given),
-    is_groundwork: groundwork(given.tasks),
-    effort_left: 0,
-    blame: [],
-  }
-
+  search = Search { draft: Draft(given), effort_left: 0, blame: [] }
   leads = each(leads_in_order)
   (plain, led) = (search.ranks(Leads { ..leads, groundwork: 0 }), search.ranks(leads))
   for i, task in given.tasks {
