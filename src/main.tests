@@ -225,6 +225,51 @@ test "a chore that focus work waits for doesn't cost it the long gap" with scena
   })
 }
 
+test "what focus work waits for goes ahead of a chore, with six focus tasks in line"
+    with scenarios {
+  with_tool(() => {
+    write_file("calendar", "")
+    result = focus([
+      "F1 | 2h | due 2027-01-15 | focus | from 2027-01-11 10:00",
+      "F2 | 2h | due 2027-01-15 | focus | from 2027-01-11 10:00",
+      "F3 | 2h | due 2027-01-15 | focus | from 2027-01-11 10:00",
+      "F4 | 2h | due 2027-01-15 | focus | from 2027-01-11 10:00",
+      "F5 | 2h | due 2027-01-15 | focus | from 2027-01-11 10:00",
+      "F6 | 2h | due 2027-01-15 | focus | from 2027-01-11 10:00",
+      "Access | 1h | due 2027-01-22",
+      "Design | 2h | due 2027-01-22 | focus | after Access",
+      "Chore | 1h | due 2027-01-14",
+    ])
+    expect result.exit_code == 0
+    expect result.stdout == """
+      Mon 2027-01-11
+        09:00-10:00  Access  1h, done
+        10:00-12:00  F1      2h of focus, done
+        12:00-14:00  F2      2h of focus, done
+        14:00-16:00  F3      2h of focus, done
+        16:00-17:00  Chore   1h, done
+
+      Tue 2027-01-12
+        09:00-11:00  F4      2h of focus, done
+        11:00-13:00  F5      2h of focus, done
+        13:00-15:00  F6      2h of focus, done
+        15:00-17:00  Design  2h of focus, done
+
+      Task    Work  Warm-up  Review  Done                  Due
+      Access  1h    -        -       Mon 2027-01-11 10:00  Fri 2027-01-22
+      F1      2h    -        -       Mon 2027-01-11 12:00  Fri 2027-01-15
+      F2      2h    -        -       Mon 2027-01-11 14:00  Fri 2027-01-15
+      F3      2h    -        -       Mon 2027-01-11 16:00  Fri 2027-01-15
+      Chore   1h    -        -       Mon 2027-01-11 17:00  Thu 2027-01-14
+      F4      2h    -        -       Tue 2027-01-12 11:00  Fri 2027-01-15
+      F5      2h    -        -       Tue 2027-01-12 13:00  Fri 2027-01-15
+      F6      2h    -        -       Tue 2027-01-12 15:00  Fri 2027-01-15
+      Design  2h    -        -       Tue 2027-01-12 17:00  Fri 2027-01-22
+
+      """
+  })
+}
+
 test "focus work takes the wait before two tasks that start later" with scenarios {
   with_tool(() => {
     write_file(

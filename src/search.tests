@@ -41,6 +41,12 @@ test "groundwork waits for a chore whose deadline needs the gap" {
   expect plan([(0, 120), (400, 600)], tasks) == [(2, 0, 0, 120), (0, 400, 0, 30), (1, 430, 0, 90)]
 }
 
+test "groundwork goes ahead of a chore that keeps any number of focus tasks out of the gap" {
+  in_line = List.filled(each(5, 6, 20), design(120, 4000))
+  tasks = [chore(60, 4000), Task { ..design(120, 4000), after: [0] }, chore(90, 180)] + in_line
+  expect plan([(0, 180), (400, 4000)], tasks)[..2] == [(0, 0, 0, 60), (2, 60, 0, 90)]
+}
+
 test "in no attempt does groundwork's lead take it past focus work" (seed: u16) {
   given = samples.planted_week(seed, 10, 80)
   search = Search { draft: Draft(given), effort_left: 0, blame: [] }
