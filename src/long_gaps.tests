@@ -111,6 +111,42 @@ test "a chore that can wait never holds up one that focus work waits for" (seed:
   check_goes_first(given, i => leads_to_focus(given.tasks, i))
 }
 
+// A roomy week with up to 15 more tasks, which can all start at one time in the first two days.
+// Each is focus work, or has some waiting for it.
+fn crowded_week(seed: Int) -> Week {
+  var rng = random.new(seed + 1), given = roomy_week(seed)
+  not_before = 1440 * rng.below(2) + 30 * rng.between(19, 28)
+  design = Task {
+    name: "design",
+    estimate: 90,
+    minimum: 90,
+    needs_focus: true,
+    not_before,
+    due: 1440 * 45,
+  }
+
+  percent_focus = 50 * rng.below(3)
+  for _ in 0..rng.below(16) {
+    if rng.below(100) < percent_focus {
+      given.tasks.push(design)
+    } else {
+      given.tasks.push(Task { ..design, estimate: 30, minimum: 30, needs_focus: false })
+      given.tasks.push(Task { ..design, after: [given.tasks.size - 1] })
+    }
+  }
+
+  given
+}
+
+test "focus work and what it waits for go ahead of chores, however many tasks are in line" {
+  set_time_limit(120s)
+  for seed in 0..500 {
+    given = crowded_week(seed)
+    check_goes_first(given, i => given.tasks[i].needs_focus)
+    check_goes_first(given, i => leads_to_focus(given.tasks, i))
+  }
+}
+
 // Whether focus work gets the very time that it would get with no chores. It's none if the chores
 // don't fit around that time, or if the week lacks one of the two kinds. No task may wait for
 // another.
