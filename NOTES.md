@@ -1,13 +1,7 @@
 # Notes
 
 ## Open questions about the spec
-- **What if `done` leaves less than the task's own `min`, as in `4h | min 1h | done 3h30m`?** Planning just
-  the rest would break rule 3, so the line is refused, and I'm told to lower `min` or raise the estimate.
-  The other choice is to let that last block be shorter than `min`. With no `min` written, nothing is
-  refused, since the default is never more than the rest.
-- **May answers change, to mend a rare miss in the order of tasks?** With six or more focus tasks in line,
-  the wait before one of them can go to a chore, and not to a task that focus work waits for. The plan is
-  still valid. It happens with or without `done`, so mending it would break rule 11, and it's left.
+None.
 
 ## Rules that must always hold
 1. A planned task's work done and work planned add up to exactly the minutes that I estimated. Warm-up is

@@ -200,10 +200,10 @@ checks can't be skipped, and that a plan passes exactly when it keeps the rules 
   weeks of up to five tasks, it agrees with trying every choice. With more tasks and little time to spare,
   it can find no moves although one would do (see REVIEWS.md).
 - The preference for long gaps. In drawn weeks with time to spare, other work never takes time that
-  waiting focus work could use, and no ordinary task holds up one that focus work waits for. In sample
-  weeks up to 70% full, focus work gets the same time as it would alone, if the rest fits around that. In
-  fuller weeks and in months, that sometimes gives way, as it does in a rare tiny week. Very rarely, a
-  chore does go ahead of a task that focus work waits for (see NOTES.md).
+  waiting focus work could use, and no ordinary task holds up one that focus work waits for, even with
+  many in line. In sample weeks up to 70% full, focus work gets the same time as it would alone, if the
+  rest fits around that. In fuller weeks and in months, that sometimes gives way, as it does in a rare
+  tiny week.
 - That the search finds a plan. On thousands of tiny weeks it agrees with trying everything, and it plans
   sample weeks and months that are 95% full, and ones under 75% full with few gaps that suit their long
   tasks. It can miss a plan that uses almost every minute, or rarely one with room to spare but an awkward

@@ -17,11 +17,22 @@ const max_blocks_ahead = 3
 // `room` is the part of a gap that's still ahead, and the task with the lowest of `ranks` is
 // preferred. With a `length_step`, every multiple of it is tried, and not just the likely lengths.
 pub fn next_blocks(draft: Draft, room: Span, ranks: [Int], length_step: Int?) -> List<Block> {
-  candidates = shortlist(draft, room, ranks)
-  best = candidates.first() else return []
+  fitting = draft.by_deadline.filter_map(task => candidate_in(draft, room, task))
 
-  // If the best task isn't ready yet, another may fill the wait, but not run on into its time.
-  var blocks = candidates.filter_map(other => other.longest_until(best.start))
+  // Among equals, the largest task that can be finished here goes first, since a split costs a
+  // warm-up.
+  ranked = fitting.sorted_by(candidate => (ranks[candidate.task], -candidate.finishing_work()))
+  best = ranked.first() else return []
+  candidates = shortlist(draft, ranked, fitting)
+
+  // If the best task isn't ready yet, another may fill the wait, but not run on into its time. The
+  // best of those needn't be on the shortlist, since all that are may have to wait too.
+  var blocks = List<Block>()
+  if ranked.first_where(other => other.longest_until(best.start) is not none) is some(filler) {
+    add_new(edit blocks, filler.longest_until(best.start))
+  }
+
+  for other in candidates { add_new(edit blocks, other.longest_until(best.start)) }
   for candidate in candidates { add_new(edit blocks, candidate.longest_until(room.end)) }
   for edit block in blocks { block.work = work_that_strands_nothing(draft, block) }
 
@@ -57,13 +68,13 @@ fn add_new(edit blocks: List<Block>, block: Block?) {
   if block is some(found) and not blocks.has(found) { blocks.push(found) }
 }
 
-fn shortlist(draft: Draft, room: Span, ranks: [Int]) -> List<Candidate> {
-  fitting = draft.by_deadline.filter_map(task => candidate_in(draft, room, task))
-
-  // Among equals, the largest task that can be finished here goes first, since a split costs a
-  // warm-up.
-  ranked = fitting.sorted_by(candidate => (ranks[candidate.task], -candidate.finishing_work()))
+// `fitting` has the same tasks as `ranked`, in order of their deadlines.
+fn shortlist(draft: Draft, ranked: [Candidate], fitting: [Candidate]) -> List<Candidate> {
   var chosen = copy ranked.first_items(shortlist_size)
+
+  // If focus work takes up those places, its groundwork still comes before an urgent chore.
+  ordinary = ranked.first_where(candidate => not draft.tasks[candidate.task].needs_focus)
+  if ordinary is some(next) and draft.is_groundwork[next.task] { chosen.push_unique(next) }
   for urgent in fitting.first_items(shortlist_size) { chosen.push_unique(urgent) }
   chosen
 }
