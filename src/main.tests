@@ -1,5 +1,6 @@
 // These tests run the real main on a simulated machine.
 import tasks
+import time
 import server/scenarios { CommandResult, run_command, start_command, write_file }
 import ./printout { Paragraph }
 import ./sketch { Event, Job, Sketch, Slot }
@@ -352,6 +353,56 @@ test "a chore takes the wait that focus work is too long for" with scenarios {
       Design  2h     -        -       Mon 2027-01-11 15:00  Tue 2027-01-12
 
       """
+  })
+}
+
+// Two small tasks at the end of each weekday, and a project that's due on the last.
+fn project_and_routine(hours: Int, weeks: Int, is_swapped: Bool) -> List<Text> {
+  monday = time.Date { year: 2027, month: 1, day: 11 }
+  days = List.filled_by(5 * weeks, i => i / 5 * 7 + i % 5).filter_map(n => monday.plus_days(n))
+  routine = days.flat_map(day => {
+    pair: List<Text> = [
+      "Handoff {day} | 30m | due {day} | from {day} 16:30",
+      "Triage {day} | 30m | due {day} | from {day} 16:00",
+    ]
+    if is_swapped { pair.reversed() } else { pair }
+  })
+
+  routine + ["Project | {hours}h | due {days[days.size - 1]}"]
+}
+
+test "a project gets the hours before a daily routine, in either order of lines" with scenarios {
+  (hours, weeks, last_block) = each(
+    (80, 3, "Tue 2027-01-26\n  09:00-13:50  Project             10m warm-up + 4h40m, done"),
+    (120, 12, "Wed 2027-02-03\n  09:00-12:50  Project             10m warm-up + 3h40m, done"),
+    (80, 50, "Tue 2027-01-26\n  09:00-13:50  Project             10m warm-up + 4h40m, done"),
+  )
+  with_tool(() => {
+    write_file("calendar", "")
+    result = focus(project_and_routine(hours, weeks, false))
+    expect result.exit_code == 0 and result.stdout.contains(last_block)
+    expect result.stdout.starts_with("""
+      Mon 2027-01-11
+        09:00-16:00  Project             7h, {hours - 7}h to go
+        16:00-16:30  Triage 2027-01-11   30m, done
+        16:30-17:00  Handoff 2027-01-11  30m, done
+      """)
+    expect focus(project_and_routine(hours, weeks, true)) == result
+  })
+}
+
+test "no deadline slips and no meeting is skipped, for a project beside a daily routine"
+    with scenarios {
+  with_tool(() => {
+    write_file("calendar", "Talk | tue 10:00-11:00 | optional")
+    result = focus(project_and_routine(77, 3, false), each("", "--slip"))
+    expect result.exit_code == 0
+    expect result.stdout.contains("""
+      Tue 2027-01-26
+        09:00-10:00  Project             10m warm-up + 50m, 3h10m to go
+        10:00-11:00  (Talk)
+        11:00-14:20  Project             10m warm-up + 3h10m, done
+      """)
   })
 }
 
