@@ -164,3 +164,52 @@ pub fn waiting_week(seed: Int, days: Int, percent: Int) -> Week {
 
   given
 }
+
+// Days that all have the same routine of small tasks, and up to three projects that take `percent`
+// of what it leaves. There's known to be a plan. A small task may start at its planted time or a
+// little sooner, and is due soon after it or at the end of the day.
+pub fn routine_days(seed: Int, days: Int, percent: Int) -> Week {
+  var rng = random.new(seed), routine = List<Task>(), slots = List<Span>(), end = 1020
+  is_scattered = rng.below(2) == 0
+  for _ in 0..rng.between(2, 10) {
+    if is_scattered and rng.below(3) == 0 { end -= 15 * rng.between(1, 6) }
+    length = 15 * rng.between(1, 3)
+    if end - length < 660 { break }
+    slots.push(Span { start: end - length, end })
+    routine.push(Task {
+      name: "routine",
+      estimate: length,
+      minimum: min(length, 30),
+      warm_up: 10,
+      needs_focus: rng.below(10) == 0,
+      not_before: end - length - if rng.below(3) == 0 { 15 * rng.below(4) } else { 0 },
+      due: if rng.below(3) == 0 { end + 15 * rng.below(3) } else { 1440 },
+    })
+
+    end -= length
+  }
+
+  rng.shuffle(edit routine)
+  midnights = List.filled_by(days, day => day * 1440)
+  var tasks = midnights.flat_map(midnight => routine.map(task => {
+    Task { ..task, not_before: midnight + task.not_before, due: midnight + task.due }
+  }))
+
+  gaps = spans.without([Span { start: 540, end: 1020 }], slots)
+  daily = gaps.map(gap => gap.length() - 10).filter(work => work >= 90).sum()
+  projects = rng.between(1, 3)
+  for _ in 0..projects {
+    needs_focus = rng.below(3) == 0
+    tasks.push(Task {
+      name: "project",
+      estimate: daily * (days * percent / 100 / projects),
+      minimum: if needs_focus { 90 } else { 30 },
+      warm_up: 10,
+      needs_focus,
+      due: days * 1440,
+    })
+  }
+
+  hours = midnights.map(midnight => Span { start: midnight + 540, end: midnight + 1020 })
+  Week { start: 0, hours, meetings: [], tasks }
+}

@@ -136,6 +136,12 @@ test "it plans weeks and months that are under 75% full, however few gaps suit a
   expect roomy.count(given => not is_planned(given)) == 0
 }
 
+test "it plans projects around any daily routine, over weeks or months" {
+  set_time_limit(300s)
+  (days, percent) = (each(15, 60), each(40, 85))
+  for seed in 0..100 { expect is_planned(samples.routine_days(seed, days, percent)) }
+}
+
 // The advice is tried with little effort, and has to work when it's taken and run with all of it.
 test "a plan that's found with some effort is found with more" {
   set_time_limit(120s)
