@@ -6,8 +6,8 @@ import ./week { Block }
 // A task that fits in the gap, from `start` until `latest_end`.
 data Candidate { task: Size, start: Int, latest_end: Int, warm_up: Int, minimum: Int, left: Int }
 
-// Only this many tasks compete for a block by their rank, and as many again by their deadline, so
-// that a long task file doesn't make each step slow.
+// Only this many tasks compete for a block by their rank, and as many again by their deadline and
+// by their start, so that a long task file doesn't make each step slow.
 pub const shortlist_size = 6
 
 // Only a task's last few blocks are looked ahead to, so that a large task doesn't make each step
@@ -25,15 +25,19 @@ pub fn next_blocks(draft: Draft, room: Span, ranks: [Int], length_step: Int?) ->
   best = ranked.first() else return []
   candidates = shortlist(draft, ranked, fitting)
 
-  // If the best task isn't ready yet, another may fill the wait, but not run on into its time. The
-  // best of those needn't be on the shortlist, since all that are may have to wait too.
+  // If the best task isn't ready yet, another may fill the wait, but not run on into its time.
   var blocks = List<Block>()
-  if ranked.first_where(other => other.longest_until(best.start) is not none) is some(filler) {
-    add_new(edit blocks, filler.longest_until(best.start))
+  add_new(edit blocks, first_in_wait(ranked, room.start, best.start))
+  for end in [best.start, room.end] {
+    for candidate in candidates {
+      block = candidate.longest_until(end) else continue
+
+      // Taking a block gives up the time before it, so anything that can use that is tried first.
+      add_new(edit blocks, first_in_wait(ranked, room.start, block.start))
+      add_new(edit blocks, block)
+    }
   }
 
-  for other in candidates { add_new(edit blocks, other.longest_until(best.start)) }
-  for candidate in candidates { add_new(edit blocks, candidate.longest_until(room.end)) }
   for edit block in blocks { block.work = work_that_strands_nothing(draft, block) }
 
   // A shorter block can be what leaves time for another task.
@@ -52,6 +56,19 @@ pub fn next_blocks(draft: Draft, room: Span, ranks: [Int], length_step: Int?) ->
   }
 
   blocks
+}
+
+// A wait goes to the best of all the tasks that fit it, any wait for that one to the best that fits
+// there, and so on. Returns the earliest of those blocks.
+fn first_in_wait(ranked: [Candidate], start: Int, end: Int) -> Block? {
+  var first: Block? = none, until = end
+  for candidate in ranked {
+    if until == start { break }
+    first = candidate.longest_until(until) else continue
+    until = candidate.start
+  }
+
+  first
 }
 
 // If the later gaps can't hold the rest of the task, leaving more of it can help, since that allows
@@ -76,7 +93,19 @@ fn shortlist(draft: Draft, ranked: [Candidate], fitting: [Candidate]) -> List<Ca
   ordinary = ranked.first_where(candidate => not draft.tasks[candidate.task].needs_focus)
   if ordinary is some(next) and draft.is_groundwork[next.task] { chosen.push_unique(next) }
   for urgent in fitting.first_items(shortlist_size) { chosen.push_unique(urgent) }
+  for early in ever_sooner(fitting).last_items(shortlist_size) { chosen.push_unique(early) }
   chosen
+}
+
+// The tasks that can start sooner than all that are more urgent. One may have to go first, however
+// many of those there are.
+fn ever_sooner(fitting: [Candidate]) -> List<Candidate> {
+  var sooner = List<Candidate>()
+  for candidate in fitting {
+    if candidate.start < (sooner.last()?.start else Int.max_value()) { sooner.push(candidate) }
+  }
+
+  sooner
 }
 
 fn candidate_in(draft: Draft, room: Span, task: Int) -> Candidate? {

@@ -22,3 +22,8 @@ test "the longest blocks come first, and then those that leave time for another 
 test "another task fills the wait for the best one" {
   expect choices([Task { ..task(30), not_before: 25 }, task(100)])[..2] == [(1, 0, 25), (0, 25, 30)]
 }
+
+test "if that one isn't ready either, a third fills the wait for it" {
+  tasks = [Task { ..task(20), not_before: 40 }, Task { ..task(20), not_before: 20 }, task(100)]
+  expect choices(tasks)[..2] == [(2, 0, 20), (1, 20, 20)]
+}

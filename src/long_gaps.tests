@@ -182,9 +182,7 @@ test "focus work keeps its time in tiny weeks, if trying everything fits the cho
   expect kept.size > 150 and not kept.has(false)
 }
 
-// In week 1183, a chore would have to stop just as another may start. The search only tries such a
-// length once it has given up on favoring focus work, whether or not anything is done.
-test "with tasks that are partly done, it keeps its time in all of those weeks but one" {
+test "with tasks that are partly done, it keeps its time in those weeks too" {
   set_time_limit(120s)
   var kept = 0, missed = List<Int>()
   for seed in 0..3000 {
@@ -194,5 +192,5 @@ test "with tasks that are partly done, it keeps its time in all of those weeks b
     if is_kept { kept += 1 } else { missed.push(seed) }
   }
 
-  expect kept > 150 and missed == [1183]
+  expect kept > 150 and missed == []
 }

@@ -93,7 +93,21 @@ fn Search.try_in_order(edit self) -> Ending {
   // This settles a week either way, but only if it's so small that no shortlist leaves a task out.
   ending = @attempt(@ranks(Leads {}), @length_step(), 20 * dead_ends_per_attempt)
   is_small = @draft.tasks.size <= choices.shortlist_size
-  if ending is :exhausted and not is_small { :gave_up } else { ending }
+  if ending is :complete or (ending is :exhausted and is_small) { return ending }
+  @try_longest_first()
+}
+
+// A small task that's urgent starts as soon as it may, which can cut up the very gap that a long
+// one needs, day after day. This attempt has it wait for as long as it can.
+fn Search.try_longest_first(edit self) -> Ending {
+  free = @draft.clocks.free
+  may_cut_a_gap = @draft.tasks.any(task => {
+    free.spans.get(free.position(task.not_before)) is some(gap) and gap.start < task.not_before
+  })
+
+  if not may_cut_a_gap { return :gave_up }
+  ending = @attempt(@ranks(Leads {}), none, dead_ends_per_attempt, is_longest_first: true)
+  if ending is :complete { :complete } else { :gave_up }
 }
 
 fn Search.try_at_random(edit self) -> Outcome {
@@ -185,7 +199,13 @@ fn Search.length_step(self) -> Int {
 }
 
 // If it returns :complete, the draft holds the plan.
-fn Search.attempt(edit self, ranks: [Int], length_step: Int?, max_dead_ends: Int) -> Ending {
+fn Search.attempt(
+  edit self,
+  ranks: [Int],
+  length_step: Int?,
+  max_dead_ends: Int,
+  is_longest_first: Bool = false,
+) -> Ending {
   @draft.keep_first(0)
   var forks = List<Fork>(), seen = Set<u64>(), dead_ends = 0
   var now = @draft.windows.map(window => window.start).min() else return :complete
@@ -195,7 +215,8 @@ fn Search.attempt(edit self, ranks: [Int], length_step: Int?, max_dead_ends: Int
       @blame[task] += 1
     } else if seen.add(@draft.fingerprint(now)) {
       room = @room_from(now)
-      blocks = choices.next_blocks(@draft, room, ranks, length_step)
+      var blocks = choices.next_blocks(@draft, room, ranks, length_step)
+      if is_longest_first { blocks.sort_by(block => (block.start, -block.work)) }
       @effort_left -= fork_effort(@draft, blocks)
       forks.push(Fork { room, block_count: @draft.blocks.size, blocks })
     }

@@ -136,6 +136,12 @@ test "it plans weeks and months that are under 75% full, however few gaps suit a
   expect roomy.count(given => not is_planned(given)) == 0
 }
 
+test "a task that has to start first does, however many that are as urgent start just after it" {
+  later = List.filled(7, Task { ..chore(30, 480), not_before: 255 })
+  tasks = later + [Task { ..chore(30, 480), not_before: 240 }, design(600, 1000)]
+  expect plan([(0, 480), (630, 1000)], tasks)[..2] == [(8, 0, 0, 240), (7, 240, 0, 30)]
+}
+
 test "it plans projects around any daily routine, over weeks or months" {
   set_time_limit(300s)
   (days, percent) = (each(15, 60), each(40, 85))
