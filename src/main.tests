@@ -790,6 +790,86 @@ test "--slip goes as far as --days allows, and no further" with scenarios {
   })
 }
 
+test "--slip moves one overdue task to today, though later days give no plan" with scenarios {
+  with_tool(() => {
+    write_file(
+      "tasks",
+      """
+        A | 30m | due 2027-01-08
+        B | 305m | due 2027-01-15 | done 1h
+        C | 35m | due 2027-01-14 | after I
+        D | 190m | due 2027-01-15 | done 1h
+        E | 330m | due 2027-01-15 | done 135m
+        F | 170m | due 2027-01-12 | done 1h
+        G | 220m | due 2027-01-14 | done 1h
+        H | 210m | due 2027-01-14
+        I | 200m | due 2027-01-13 | done 135m
+        J | 90m | due 2027-01-14 | done 1h
+        K | 3h | due 2027-01-14
+        L | 3h | due 2027-01-14 | focus
+        M | 1h | due 2027-01-14
+        N | 30m | due 2027-01-14
+        O | 3h | due 2027-01-15
+        P | 30m | due 2027-01-12 | focus
+        Q | 45m | due 2027-01-12
+        """,
+    )
+    write_file(
+      "calendar",
+      """
+        Lunch | mon 12:30-13:30
+        Sync | mon 10:15-10:45
+        Demo | tue 09:15-10:45
+        Panel | wed 10:30-11:30
+        Call | wed 13:45-14:15
+        Chat | wed 14:30-14:45
+        Review | thu 13:00-13:30
+        Retro | fri 14:15-14:45
+        """,
+    )
+    result = run_command("tasks calendar --from 2027-01-11 --days 5 --slip")
+    expect result.exit_code == 5
+    expect result.stdout.starts_with(
+      "Moving this deadline gives a plan:\n  A  was Fri 2027-01-08  now Mon 2027-01-11\n\n"
+    )
+  })
+}
+
+test "--slip moves one overdue task, and leaves a deadline that can stay" with scenarios {
+  with_tool(() => {
+    write_file(
+      "tasks",
+      """
+        A | 45m | due 2027-01-14
+        B | 6h | due 2027-01-15 | focus | after A
+        C | 2h | due 2027-01-15
+        D | 165m | due 2027-01-15 | done 45m
+        E | 1h | due 2027-01-14
+        F | 2h | due 2027-01-12 | review 2h | done 15m
+        G | 4h | due 2027-01-08 | focus | warm-up 20m
+        H | 6h | due 2027-01-15 | focus | warm-up 20m
+        I | 90m | due 2027-01-12 | done 75m
+        """,
+    )
+    write_file(
+      "calendar",
+      """
+        hours mon 09:45-11:30 13:00-13:30 13:55-17:30
+        hours tue-fri 09:00-09:30
+        hours tue 09:45-10:00 10:25-12:00 13:00-15:00 16:15-17:30
+        hours wed 09:45-12:00 14:30-16:00 16:30-17:30
+        hours thu 09:45-11:30 11:55-12:00 13:00-17:30
+        hours fri 09:45-12:00 13:00-15:30 17:00-17:30
+        """,
+    )
+    result = run_command("tasks calendar --from 2027-01-11T10:13 --days 5 --slip")
+    expect result.exit_code == 5
+    expect result.stdout.starts_with(
+      "Moving this deadline gives a plan:\n  G  was Fri 2027-01-08  now Wed 2027-01-13\n\n"
+    )
+  })
+}
+
 test "a task that's partly done starts with a warm-up" with scenarios {
   with_tool(() => {
     write_file("calendar", "")

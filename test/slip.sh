@@ -19,8 +19,10 @@ fail() {
   exit 1
 }
 
+days=730
+
 plan() {
-  "$PROGRAM" "$@" ../calendar --from 2027-01-01 --days 730
+  "$PROGRAM" "$@" ../calendar --from 2027-01-01 --days "$days"
 }
 
 # Cuts some minutes of work into a number of tasks, which are due all through 2027.
@@ -45,14 +47,31 @@ check_slip() {
   sed -n '/^[A-Z][a-z][a-z] 202/,$p' out | cmp -s - followed || fail "expected the same plan"
 }
 
-one_overdue() {
-  write_year 60000 850
-  echo 'late | 1h | due 2026-12-01' >> tasks
+# Adds an overdue task of this length, and sees that it moves to the first day, by itself.
+check_overdue() {
+  echo "late | $1 | due 2026-12-01" >> tasks
   check_slip
   [ "$(head -4 out)" = "Moving this deadline gives a plan:
   late  was Tue 2026-12-01  now Fri 2027-01-01
 
 Fri 2027-01-01" ] || fail "expected just the overdue task to move"
+}
+
+one_overdue() {
+  write_year 60000 850
+  check_overdue 1h
+}
+
+# Every task is started, and their odd lengths and warm-ups are hard to fit.
+one_overdue_in_a_full_year() {
+  days=365
+  awk 'BEGIN {
+    for (i = 1; i <= 1000; i++) {
+      printf "task-%d | %dm | due 2027-%02d-28", i, 85 + i * 37 % 66, int((12 * i + 999) / 1000)
+      printf " | done 1h | warm-up %dm\n", 1 + i * 7 % 25
+    }
+  }' > tasks
+  check_overdue 30m
 }
 
 # So many moves can't each be tried in that time.
@@ -63,7 +82,7 @@ too_full() {
 }
 
 runs=
-for case in one_overdue too_full; do
+for case in one_overdue one_overdue_in_a_full_year too_full; do
   (mkdir "$case" && cd "$case" && "$case") &
   runs="$runs $!"
 done
