@@ -8,7 +8,7 @@ import ./spans { Span }
 import ./week { Task, Week }
 
 // No later deadline could be written in the task file.
-const end_of_dates =
+pub const end_of_dates =
   notation.midnight(time.Date { year: 9999, month: 12, day: 31 }) + minutes_per_day
 
 // The first end of a day that's after `time`.

@@ -41,6 +41,15 @@ pub fn find(request: Request, budget: Int = slip_effort) -> Slip? {
     }
   }
 
+  // If just one task is overdue, and moving it to today gives a plan, nothing else moves.
+  spec today = next_day_end(request.ahead.start)
+  claim every late in 0..request.tasks.size {
+    if is_only_one_overdue(request, late) and can_move_alone(request, late, today) {
+      result is some(found)
+        and every i, task in request.tasks { i == late or found.dues[i] == task.due }
+    }
+  }
+
   var for_loosest = budget / 4, for_putting_back = budget / 2
   limits = try loosest(request, edit for_loosest)
 
@@ -76,6 +85,21 @@ pub spec fn is_true(request: Request, found: Slip) -> Bool {
   deadlines.are_allowed(request, found.dues)
     and found.week == deadlines.week_with(request, found.dues)
     and validity.keeps_promises(found.week, found.blocks)
+}
+
+pub spec fn is_only_one_overdue(request: Request, late: Int) -> Bool {
+  every i, task in request.tasks { (task.due <= request.ahead.start) == (i == late) }
+}
+
+// The deadline may move there, and the planner finds a plan with the others as they're written.
+pub spec fn can_move_alone(request: Request, task: Int, due: Int) -> Bool {
+  request.ahead.start < due <= min(request.tasks[task].latest, request.ahead.end)
+    and due <= deadlines.end_of_dates
+    and due % 1440 == 0
+    and planner.finds_plan(
+      deadlines.week_with(request, replacing(deadlines.as_written(request), task, due)),
+      full_effort,
+    )
 }
 
 // With this deadline put back, or a day earlier but no earlier than it was, and the others left as

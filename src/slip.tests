@@ -1,5 +1,7 @@
 import random
 import ./calendar
+import ./samples
+import ./sketch
 import ./spans { Span }
 import ./task_file
 import ./week { Task }
@@ -142,4 +144,51 @@ test "a search that's cut short says so, and its moves are still allowed and giv
   }
 
   expect cut_short > 30
+}
+
+// Days that are 92% full, of tasks with odd lengths and warm-ups. The search misses some of their
+// plans, so a later deadline can lose one. The first task is overdue.
+fn with_one_overdue(seed: Int, days: Int) -> Request {
+  var rng = random.new(seed)
+  office = samples.office_days(edit rng, days)
+  meetings = office.meetings.map(meeting => {
+    Span { start, end } = meeting.span
+    "m | {sketch.date(start / 1440)} {sketch.clock(start % 1440)}-{sketch.clock(end % 1440)}\n"
+  })
+
+  target = office.gaps().sum(gap => gap.length()) * 92 / 100
+  var total = 15 * rng.between(2, 16)
+  var lines: List<Text> = ["late | {total}m | due 2027-01-08"]
+  while total < target - 30 {
+    (rest, warm_up) = (min(rng.between(30, 120), target - total), rng.between(5, 25))
+    due = sketch.date(min(total * days / target + rng.below(3), days - 1))
+    lines.push("t{lines.size} | {rest + 60}m | due {due} | done 1h | warm-up {warm_up}m")
+    total += rest + warm_up
+  }
+
+  request_for(lines, "hours mon-sun 09:00-17:00\n{meetings.join("")}", days)
+}
+
+test "if moving the one overdue task to some day gives a plan, just that moves, and no further" {
+  set_time_limit(300s)
+  var checked = 0, after_a_miss = 0
+  for seed in 0..300 {
+    request = with_one_overdue(seed, 8)
+    written = deadlines.as_written(request)
+    choices = List.filled_by(8, day => replacing(written, 0, monday + (day + 1) * 1440))
+    verdicts =
+      choices.map(dues => planner.verdict(deadlines.week_with(request, dues), short_search))
+    nearest = verdicts.find_where(verdict => verdict is :planned(_)) else continue
+
+    // Each of these days takes a full search, which is too slow to have many of.
+    missed = verdicts[..nearest].count(verdict => verdict is :not_found(_))
+    if missed > 1 or (missed == 1 and after_a_miss == 3) { continue }
+    found = find(request) else panic("it gave up on week {seed}")
+    expect deadlines.moved(request, found.dues) == [0]
+    expect found.is_settled and found.dues[0] <= choices[nearest][0]
+    checked += 1
+    after_a_miss += missed
+  }
+
+  expect checked > 50 and after_a_miss == 3
 }
