@@ -24,6 +24,8 @@ None.
 12. I'm never left idle while work that's planned for later could be done then: no block, or part of one,
     could move to earlier time that's empty and keep every rule for a plan. A move needn't be made if it
     adds at least as much warm-up as the work that it brings forward.
+13. If just one task is overdue, and the program finds a plan with only that deadline moved to an allowed
+    day, `--slip` moves only that one, unless its time runs out.
 
 ## Other rules
 - If no plan is found and no stretch is overloaded, the answer is "No plan found". That includes a week

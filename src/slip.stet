@@ -3,6 +3,7 @@ import ./cheaper
 import ./deadlines { give_plan, next_day_end, replacing }
 import ./horizon { Request }
 import ./notation { minutes_per_day }
+import ./overdue
 import ./planner { full_effort, medium_search, short_search }
 import ./validity
 import ./week { Block, Week }
@@ -11,7 +12,8 @@ import ./week { Block, Week }
 // if taking back any one move, or its last day, gives no plan.
 pub data Slip { dues: List<Int>, week: Week, blocks: List<Block>, is_settled: Bool }
 
-// With the search that comes before it, this takes up to about ten seconds.
+// With the search that comes before it, this takes up to about ten seconds. If that goes on one
+// overdue task to no avail, the other moves get as much again.
 const slip_effort = 16 * full_effort
 
 const few_tasks = 8
@@ -44,34 +46,15 @@ pub fn find(request: Request, budget: Int = slip_effort) -> Slip? {
   // If just one task is overdue, and moving it to today gives a plan, nothing else moves.
   spec today = next_day_end(request.ahead.start)
   claim every late in 0..request.tasks.size {
-    if is_only_one_overdue(request, late) and can_move_alone(request, late, today) {
+    if overdue.is_just(request, late) and overdue.can_move_alone(request, late, today) {
       result is some(found)
         and every i, task in request.tasks { i == late or found.dues[i] == task.due }
     }
   }
 
-  var for_loosest = budget / 4, for_putting_back = budget / 2
-  limits = try loosest(request, edit for_loosest)
-
-  // If even those deadlines were hard to plan, a short search would fail with any others.
-  quick = (3 * (budget / 4 - for_loosest)).clamp(short_search, full_effort)
-  var dues = copy limits
-  put_back(request, edit dues, quick, edit for_putting_back)
-  var effort_left = budget / 4 + for_loosest + for_putting_back
-
-  // With few tasks, the cheapest moves are within reach. With many, the effort is better spent on
-  // making sure that each move is needed.
-  share = if deadlines.moved(request, limits).size <= few_tasks { budget / 8 } else { budget / 32 }
-
-  // Only a full search settles it, but the shorter ones find most of what can be saved sooner.
-  for allowed in [quick, max(quick, medium_search)] {
-    is_fewer =
-      cheaper.improve(request, edit dues, :fewer_moves, limits, allowed, share, edit effort_left)
-    if is_fewer or allowed == quick { shorten(request, edit dues, allowed, edit effort_left) }
-    _ = cheaper.improve(request, edit dues, :less_delay, limits, allowed, share, edit effort_left)
-    _ = settle(request, edit dues, allowed, edit effort_left)
-  }
-
+  var for_overdue = budget, effort_left = budget
+  alone = overdue.move_alone(request, edit for_overdue)
+  var dues = try (alone else move_any(request, edit effort_left))
   is_settled = settle(request, edit dues, full_effort, edit effort_left)
   if not deadlines.are_allowed(request, dues) { panic("a deadline was moved where it may not go") }
 
@@ -87,21 +70,6 @@ pub spec fn is_true(request: Request, found: Slip) -> Bool {
     and validity.keeps_promises(found.week, found.blocks)
 }
 
-pub spec fn is_only_one_overdue(request: Request, late: Int) -> Bool {
-  every i, task in request.tasks { (task.due <= request.ahead.start) == (i == late) }
-}
-
-// The deadline may move there, and the planner finds a plan with the others as they're written.
-pub spec fn can_move_alone(request: Request, task: Int, due: Int) -> Bool {
-  request.ahead.start < due <= min(request.tasks[task].latest, request.ahead.end)
-    and due <= deadlines.end_of_dates
-    and due % 1440 == 0
-    and planner.finds_plan(
-      deadlines.week_with(request, replacing(deadlines.as_written(request), task, due)),
-      full_effort,
-    )
-}
-
 // With this deadline put back, or a day earlier but no earlier than it was, and the others left as
 // they are, the `allowed` effort finds no plan.
 pub fn is_needed(request: Request, dues: [Int], task: Int, allowed: Int) -> Bool {
@@ -109,6 +77,34 @@ pub fn is_needed(request: Request, dues: [Int], task: Int, allowed: Int) -> Bool
   put_back = deadlines.week_with(request, replacing(dues, task, was))
   nearer = deadlines.week_with(request, replacing(dues, task, max(dues[task] - 1440, was)))
   not planner.finds_plan(put_back, allowed) and not planner.finds_plan(nearer, allowed)
+}
+
+// Moves all of the deadlines that may move, and then takes back as much of that as it can.
+fn move_any(request: Request, edit effort_left: Int) -> List<Int>? {
+  budget = effort_left
+  var for_loosest = budget / 4, for_putting_back = budget / 2
+  limits = try loosest(request, edit for_loosest)
+
+  // If even those deadlines were hard to plan, a short search would fail with any others.
+  quick = (3 * (budget / 4 - for_loosest)).clamp(short_search, full_effort)
+  var dues = copy limits
+  put_back(request, edit dues, quick, edit for_putting_back)
+  effort_left = budget / 4 + for_loosest + for_putting_back
+
+  // With few tasks, the cheapest moves are within reach. With many, the effort is better spent on
+  // making sure that each move is needed.
+  share = if deadlines.moved(request, limits).size <= few_tasks { budget / 8 } else { budget / 32 }
+
+  // Only a full search settles it, but the shorter ones find most of what can be saved sooner.
+  for allowed in [quick, max(quick, medium_search)] {
+    is_fewer =
+      cheaper.improve(request, edit dues, :fewer_moves, limits, allowed, share, edit effort_left)
+    if is_fewer or allowed == quick { shorten(request, edit dues, allowed, edit effort_left) }
+    _ = cheaper.improve(request, edit dues, :less_delay, limits, allowed, share, edit effort_left)
+    _ = settle(request, edit dues, allowed, edit effort_left)
+  }
+
+  dues
 }
 
 // Moves every deadline that may move, far enough to give a plan. `--days` may reach centuries
@@ -203,6 +199,10 @@ fn settle(request: Request, edit dues: List<Int>, allowed: Int, edit effort_left
     }
   }
 
+  claim every i, due in old dues {
+    if due == request.tasks[i].due { dues[i] == due }
+  }
+
   // The longest delays are likeliest to give, and each that does wastes the tries before it.
   var untried = deadlines.moved(request, dues).sorted_by(i => dues[i] - request.tasks[i].due)
   var tried = List<Int>()
@@ -212,6 +212,9 @@ fn settle(request: Request, edit dues: List<Int>, allowed: Int, edit effort_left
     }
 
     invariant every i in tried { is_needed(request, dues, i, allowed) }
+    invariant every i, due in old dues {
+      if due == request.tasks[i].due { dues[i] == due and not untried.has(i) and not tried.has(i) }
+    }
 
     if effort_left <= 0 { return false }
     if earlier_due(request, dues, task, allowed, edit effort_left) is some(due) {

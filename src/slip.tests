@@ -172,7 +172,7 @@ fn with_one_overdue(seed: Int, days: Int) -> Request {
 test "if moving the one overdue task to some day gives a plan, just that moves, and no further" {
   set_time_limit(300s)
   var checked = 0, after_a_miss = 0
-  for seed in 0..300 {
+  for seed in 0..350 {
     request = with_one_overdue(seed, 8)
     written = deadlines.as_written(request)
     choices = List.filled_by(8, day => replacing(written, 0, monday + (day + 1) * 1440))

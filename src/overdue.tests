@@ -1,0 +1,44 @@
+import ./calendar
+import ./spans { Span }
+import ./task_file
+
+const monday = notation.parse_start("2027-01-11") else 0
+
+// How many days after today the first task is moved to, with a year to move in.
+fn days_moved(task_lines: [Text], edit effort: Int) -> Int? {
+  request = Request {
+    tasks: task_file.parse(task_lines.join("\n"), 0),
+    calendar: calendar.parse("hours mon-sun 09:00-10:00"),
+    ahead: Span { start: monday, end: monday + 365 * 1440 },
+  }
+
+  move_alone(request, edit effort).map(dues => (dues[0] - monday) / 1440 - 1)
+}
+
+test "an overdue task moves alone only if it may, and if no other is overdue" {
+  var effort = full_effort
+  expect days_moved(["a | 3h | due 2027-01-10 | latest 2027-01-13"], edit effort) == 2
+  expect days_moved(["a | 3h | due 2027-01-10 | latest 2027-01-12"], edit effort) is none
+  expect days_moved(["a | 1h | due 2027-01-10 | firm"], edit effort) is none
+  expect days_moved(["a | 1m | due 2027-01-10", "b | 1m | due 2027-01-10"], edit effort) is none
+}
+
+test "a distant day is found with too little effort to try each before it" {
+  var effort = 3_000_000
+  expect days_moved(["a | 300h | due 2027-01-08"], edit effort) == 299 and effort <= 0
+}
+
+test "no effort goes on an overdue task, if the others are impossible without it" {
+  var effort = full_effort
+  expect days_moved(["a | 1m | due 2027-01-08", "b | 2h | due 2027-01-11"], edit effort) is none
+  expect full_effort - effort < 100_000
+}
+
+test "the first day with a plan is reached, whichever others have one" (has_plan: List<Bool>) {
+  var end = has_plan.size, failed = Set<Int>()
+  while next_try(failed, end, end < has_plan.size) is some(day) {
+    if has_plan[day] { end = day } else { failed.add(day) }
+  }
+
+  expect end == (has_plan.find(true) else has_plan.size)
+}
