@@ -7,6 +7,9 @@ import ./horizon { Request }
 import ./notation { minutes_per_day }
 import ./planner { full_effort }
 
+// `--days` may reach thousands of years ahead, and laying those out takes a lot of memory.
+const max_stride_days = 365
+
 // Returns a deadline for each task. It's none if no task or several are overdue, or if no day is
 // found. Today is tried whatever the effort.
 pub fn move_alone(request: Request, edit effort_left: Int) -> List<Int>? {
@@ -87,7 +90,8 @@ fn next_try(failed: Set<Int>, end: Int, has_plan: Bool) -> Int? {
   }
 
   if low < end {
-    return min(2 * low, if has_plan { (low + end) / 2 } else { end - 1 })
+    stride = min(low, max_stride_days)
+    return min(low + stride, if has_plan { (low + end) / 2 } else { end - 1 })
   }
 
   for day in 0..end {

@@ -42,3 +42,7 @@ test "the first day with a plan is reached, whichever others have one" (has_plan
 
   expect end == (has_plan.find(true) else has_plan.size)
 }
+
+test "it strides no more than a year past the days that it has tried" {
+  expect next_try(Set.of([9999]), 3_000_000, false) == 10_365
+}
