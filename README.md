@@ -21,6 +21,9 @@ It prints each day's blocks, and then when each task is done. The first day is:
       15:40-16:30  Update the docs  50m, 40m to go
       16:30-17:00  (Coffee chat)
 
+Free time is never left empty if a later block, or part of one, could move there with every rule for a plan
+kept. The exception is a move that would add at least as much warm-up as the work that it brings forward.
+
 Add `Migrate billing | 7h | due 2027-01-12` to the tasks, and it prints:
 
     Impossible: the deadlines can't all hold.
@@ -79,6 +82,16 @@ move, the list is followed by `Some of these may move more than needed.`
 It favors fewer moves, then less delay in all, by the clock, and then moving tasks that are lower in the
 file. So one long delay is chosen over two short ones, unless `latest` rules it out. With many tasks, the
 choice may not be the best. The same input always gets the same answer.
+
+If just one task is overdue, which means due by the start, and a plan is found with only that deadline
+moved to an allowed day, only that one moves, and to the first such day. These limits remain:
+
+- It has about ten seconds to try the days. That's enough for some 15 days that come to "No plan found",
+  or hundreds that are impossible. It begins with today and then skips ahead, so if the time runs out, it
+  may have passed over a day that would do. You aren't told of that.
+- If it finds no day, it goes on to move other deadlines too, which can take ten seconds more.
+- With several overdue tasks, or none, and little time to spare, it can still move more deadlines than it
+  has to, or find no moves although some would do.
 
 If no allowed moves are found to give a plan, you get the usual answer and exit code, with
 `No plan was found by moving deadlines, either.` after the advice on meetings.
@@ -168,6 +181,8 @@ program never stops on an error.
   The plan is the one that the usual search finds once the deadlines have moved.
 - Unless you're told that some may move more than needed, the search finds no plan if you put any one
   deadline back, or make it a day earlier but no earlier than it was, and leave the others.
+- If just one task is overdue, it may move to the day of the start, and the search finds a plan with that
+  move alone, then `--slip` finds a plan and moves no other deadline. For later days, that's only tested.
 
 `--slip` lays out the week again for each choice of deadlines, and its proofs and checks go by that copy.
 That the copy has your calendar, your start and the tasks' other fields is only tested.
@@ -197,8 +212,10 @@ checks can't be skipped, and that a plan passes exactly when it keeps the rules 
   text. That's tried on hundreds of drawn inputs, and on a year of tasks. On the drawn ones, there's always
   time to settle the moves, and taking back any one, or its last day, gives no plan.
 - That `--slip` finds moves when some would help, and the order in which it favors them. On 300 drawn
-  weeks of up to five tasks, it agrees with trying every choice. With more tasks and little time to spare,
-  it can find no moves although one would do (see REVIEWS.md).
+  weeks of up to five tasks, it agrees with trying every choice. On dozens of very full ones with one
+  overdue task, it moves just that task, and no further than a short search of each day finds it has to.
+- That no time is left empty while later work could move there. On thousands of tiny weeks and hundreds of
+  ordinary ones, the tests try moving each block, and each part of one, to all of the earlier empty time.
 - The preference for long gaps. In drawn weeks with time to spare, other work never takes time that
   waiting focus work could use, and no ordinary task holds up one that focus work waits for, even with
   many in line. In sample weeks up to 70% full, focus work gets the same time as it would alone, if the
@@ -206,7 +223,9 @@ checks can't be skipped, and that a plan passes exactly when it keeps the rules 
   tiny week.
 - That the search finds a plan. On thousands of tiny weeks it agrees with trying everything, and it plans
   sample weeks and months that are 95% full, and ones under 75% full with few gaps that suit their long
-  tasks. It can miss a plan that uses almost every minute, or rarely one with room to spare but an awkward
-  fit. It then says "No plan found", never "Impossible".
+  tasks. It also plans projects around a hundred drawn daily routines, over weeks and months. It can miss
+  a plan that uses almost every minute, or rarely one with room to spare but an awkward fit, as when focus
+  work only has a long enough gap if several small tasks are placed just so, day after day. It then says
+  "No plan found", never "Impossible".
 - That it gives up in about ten seconds. A year that's too full is answered in that time, with 4 tasks or
   1,000, and so is one of 1,000 with `--slip`. If `--slip` doesn't help, the advice takes its own time too.

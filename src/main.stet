@@ -35,7 +35,8 @@ import ./week { Week }
 //   Audit | 2h | due 2027-01-12 | firm
 //   Docs | 1h | due 2027-01-12 | latest 2027-01-20
 // Each move is needed, and no longer than needed. If that isn't settled in about ten seconds, it
-// says so. It favors fewer moves, then less delay, then tasks that are lower in the file. If no
+// says so. It favors fewer moves, then less delay, then tasks that are lower in the file. If just
+// one task is overdue, it first tries moving only that, for up to ten seconds of its own. If no
 // moves are found to help, it gives the usual answer and exit code, and says that too.
 data Options {
   tasks: cli.File,
