@@ -36,6 +36,31 @@ test "the options set the warm-up and how far to look" with scenarios {
   })
 }
 
+test "--from may give a time, and a task's own warm-up overrides --warm-up" with scenarios {
+  with_tool(() => {
+    write_file("calendar", "hours mon-fri 09:00-12:00")
+    write_file("tasks", "Parser | 2h | due 2027-01-12\nDocs | 2h | due 2027-01-13 | warm-up 5m")
+    result = run_command("tasks calendar --from 2027-01-11T11:00 --warm-up 20m")
+    expect result.exit_code == 0
+    expect result.stdout == """
+      Mon 2027-01-11
+        11:00-12:00  Parser  1h, 1h to go
+
+      Tue 2027-01-12
+        09:00-10:20  Parser  20m warm-up + 1h, done
+        10:20-11:50  Docs    1h30m, 30m to go
+
+      Wed 2027-01-13
+        09:00-09:35  Docs    5m warm-up + 30m, done
+
+      Task    Work  Warm-up  Review  Done                  Due
+      Parser  2h    20m      -       Tue 2027-01-12 10:20  Tue 2027-01-12
+      Docs    2h    5m       -       Wed 2027-01-13 09:35  Wed 2027-01-13
+
+      """
+  })
+}
+
 test "without --from, it starts at the next whole minute on the local clock" with scenarios {
   with_tool(() => {
     write_file("calendar", "hours mon-sun 00:00-24:00")

@@ -33,6 +33,15 @@ test "a bad done is refused with its file and line" with scenarios {
   })
 }
 
+test "tasks that wait for each other are refused" with scenarios {
+  with_tool(() => {
+    write_file("calendar", "")
+    result =
+      focus(["Code | 1h | due 2027-01-12 | after Test", "Test | 1h | due 2027-01-12 | after Code"])
+    expect result == refused(`tasks:1: these tasks wait for each other in a circle: "Code", "Test"`)
+  })
+}
+
 test "a task named for a ticket such as #ABC-12 is refused, and doesn't vanish" with scenarios {
   with_tool(() => {
     expect focus(["Docs | 1h | due 2027-01-11", "#ABC-12 Fix login | 2h | due 2027-01-11"])

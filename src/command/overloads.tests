@@ -134,3 +134,71 @@ test "a week with enough free time is never called impossible" with scenarios {
     )
   })
 }
+
+test "separate stretches are each shown, and then the one that no skipping would mend"
+    with scenarios {
+  with_tool(() => {
+    write_file("calendar", "hours mon-fri 09:00-12:00\nTalk | mon 11:00-12:00 | optional")
+    result = focus(["Audit | 3h | due 2027-01-11", "Demo | 4h | due 2027-01-14 | from 2027-01-14"])
+    expect result.exit_code == 1
+    expect result.stdout == """
+      Impossible: the deadlines can't all hold.
+
+      Mon 2027-01-11 needs 3h, and has 2h free: 1h short.
+        Audit  3h  due Mon 2027-01-11
+
+      Thu 2027-01-14 needs 4h, and has 3h free: 1h short.
+        Demo  4h  due Thu 2027-01-14, from Thu 2027-01-14
+
+      Skipping every optional meeting wouldn't be enough:
+        Thu 2027-01-14 needs 4h, and has 3h free: 1h short.
+
+      """
+  })
+}
+
+test "the advice names all of the meetings that cut up the gap that a task needs" with scenarios {
+  with_tool(() => {
+    write_file(
+      "calendar",
+      """
+        hours mon-fri 09:00-12:00
+        Coffee | mon 09:30-10:00 | optional
+        Talk | mon 11:00-11:30 | optional
+        Standup | tue 10:00-10:15
+        Demo | tue 11:00-11:30 | optional
+        """,
+    )
+    result = focus(["Design | 3h | due 2027-01-12 | min 3h"])
+    expect result.exit_code == 3
+    expect result.stdout == """
+      No plan found: there's enough free time, but in gaps that are too short.
+
+      Mon 2027-01-11 to Tue 2027-01-12 needs 3h, and has 0m free in gaps of 3h or more: 3h short.
+        Design  3h  due Tue 2027-01-12
+
+      Skipping these optional meetings would free enough time:
+        Mon 2027-01-11  09:30-10:00  Coffee
+        Mon 2027-01-11  11:00-11:30  Talk
+
+      """
+  })
+}
+
+test "an awkward fit names the hardest task, and says if skipping meetings didn't help"
+    with scenarios {
+  with_tool(() => {
+    write_file("calendar", "hours mon-fri 09:00-10:45\nCoffee | tue 09:00-09:05 | optional")
+    result = focus(["Design | 2h | due 2027-01-12 | focus"])
+    expect result.exit_code == 3
+    expect result.stdout == """
+      No plan found, though no stretch has more work than free time.
+
+      This was the hardest to fit. A smaller min or a later deadline may help:
+        Design  2h  min 1h30m  due Tue 2027-01-12
+
+      No plan was found with every optional meeting skipped, either.
+
+      """
+  })
+}

@@ -142,3 +142,50 @@ test "just the rest of a task has to fit, and is shown if it's the hardest to" w
     expect awkward.stdout.contains("  45m  min 45m  due Mon 2027-01-11\n")
   })
 }
+
+test "an overdue task that's partly done is charged its warm-up, though it has no gap"
+    with scenarios {
+  with_tool(() => {
+    write_file("calendar", "hours mon-fri 09:00-12:00")
+    result = focus(["Report | 5h | due 2027-01-08 | done 1h | review 2h"])
+    expect result.exit_code == 1
+    expect result.stdout == """
+      Impossible: the deadlines can't all hold.
+
+      As of Mon 2027-01-11, no time is left for 4h10m of work.
+        Report  4h + 10m warm-up  due Fri 2027-01-08, overdue, needs 2h for review
+
+      There are no optional meetings to skip.
+
+      """
+  })
+}
+
+test "--slip gives an overdue task time for its rest, its warm-ups and its review" with scenarios {
+  with_tool(() => {
+    write_file("calendar", "hours mon-fri 09:00-12:00")
+    result = focus(
+      ["Report | 5h | due 2027-01-08 | done 1h | review 2h", "Audit | 3h | due 2027-01-11"],
+      "--slip",
+    )
+    expect result.exit_code == 5
+    expect result.stdout == """
+      Moving this deadline gives a plan:
+        Report  was Fri 2027-01-08  now Thu 2027-01-14
+
+      Mon 2027-01-11
+        09:00-12:00  Audit   3h, done
+
+      Tue 2027-01-12
+        09:00-12:00  Report  10m warm-up + 2h50m, 1h10m to go
+
+      Wed 2027-01-13
+        09:00-10:20  Report  10m warm-up + 1h10m, send for review
+
+      Task    Work  Warm-up  Review  Done                  Due
+      Audit   3h    -        -       Mon 2027-01-11 12:00  Mon 2027-01-11
+      Report  4h    20m      2h      Thu 2027-01-14 09:20  Thu 2027-01-14
+
+      """
+  })
+}

@@ -273,3 +273,26 @@ test "a review stops while the office is closed, and runs through my own leave" 
       """
   })
 }
+
+test "a block runs through midnight, in working hours that are given by date" with scenarios {
+  with_tool(() => {
+    write_file(
+      "calendar",
+      """
+        hours 2027-01-16 22:00-24:00
+        hours 2027-01-17 00:00-02:00
+        Conference | 2027-01-11..2027-01-15
+        """,
+    )
+    result = focus(["Migrate | 4h | due 2027-01-17 | min 4h"])
+    expect result.exit_code == 0
+    expect result.stdout == """
+      Sat 2027-01-16
+        22:00-02:00 +1d  Migrate  4h, done
+
+      Task     Work  Warm-up  Review  Done                  Due
+      Migrate  4h    -        -       Sun 2027-01-17 02:00  Sun 2027-01-17
+
+      """
+  })
+}
