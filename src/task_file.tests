@@ -79,6 +79,23 @@ test "a mistake is reported with its line" {
     == `1: these tasks wait for each other in a circle: "a", "b"`
 }
 
+test "a line with two mistakes gets the message for the one that's checked first" {
+  (fields, message) = each(
+    ("x | due fri", "the estimate should look like"),
+    ("1h | review x | due fri", "review should look like"),
+    ("1h | min 1h | min x", `"min" is given twice`),
+    ("1h | min x", "min should look like"),
+    ("1h | firm | latest 2027-01-09", "the task needs a deadline"),
+    ("1h | due 2027-01-08 | firm | latest 2027-01-09 | from 2027-01-09", `"from" has to be`),
+    ("1h | due 2027-01-08 | latest 2027-01-07 | firm", "a task can't have both"),
+    ("0m | due 2027-01-08 | latest 2027-01-07", `"latest" can't be before`),
+    ("0m | due 2027-01-08 | done 1h", "the estimate has to be"),
+    ("1h | due 2027-01-08 | min 2h | done 1h", `"done" leaves nothing`),
+    ("1h | due 2027-01-08 | done 30m | min 2h", "min has to be"),
+  )
+  expect error_in("a | {fields}").starts_with("1: {message}")
+}
+
 test "firm and latest say how far a deadline may move" {
   tasks = parse(
     """
