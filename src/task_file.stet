@@ -9,6 +9,21 @@ import ./week { Task }
 const usual_minimum = 30
 const focus_minimum = 90
 
+// What a line says, before its fields are checked against each other.
+data Fields {
+  estimate: Int,
+  done: Int = 0,
+  minimum: Int? = none,
+  warm_up: Int? = none,
+  needs_focus: Bool = false,
+  not_before: Int = Int.min_value(),
+  due: Int? = none,
+  latest: Int? = none,
+  is_firm: Bool = false,
+  review: Int = 0,
+  after: List<Text> = [],
+}
+
 // A task whose `after` is still a list of names.
 data Entry { task: Task, after: List<Text> }
 
@@ -27,72 +42,88 @@ pub fn parse(text: Str, warm_up: Int) -> List<Task> {
   order.map(i => Task { ..entries[i].task, after: waits_for[i].map(earlier => positions[earlier]) })
 }
 
+// The order of these steps decides which message a line with several mistakes gets.
 fn parse_entry(record: Record, usual_warm_up: Int) -> Entry {
+  fields = read_fields(record)
+  due = fields.due else fail record.error("the task needs a deadline, such as due 2027-01-15")
+  check_dates(record, fields, due)
+  check_lengths(record, fields)
+
+  task = Task {
+    name: record.name,
+    line: record.line,
+    estimate: fields.estimate,
+    done: fields.done,
+    minimum: fields.minimum else fields.default_minimum(),
+    warm_up: fields.warm_up else usual_warm_up,
+    needs_focus: fields.needs_focus,
+    not_before: fields.not_before,
+    due,
+    latest: if fields.is_firm { due } else { fields.latest else Int.max_value() },
+    review: fields.review,
+  }
+
+  Entry { task, after: fields.after }
+}
+
+fn read_fields(record: Record) -> Fields {
   first = record.fields.first() else fail record.error("expected NAME | ESTIMATE | due DATE")
-  estimate = length(record, "the estimate", first)
-  var due: Int? = none, minimum: Int? = none, not_before = Int.min_value()
-  var warm_up = usual_warm_up, review = 0, done = 0, needs_focus = false
-  var latest: Int? = none, is_firm = false
-  var after = List<Text>(), seen = Set<Text>()
+  var fields = Fields { estimate: length(record, "the estimate", first) }, seen = Set<Text>()
   for field in record.fields[1..] {
     (word, value) = records.keyword(field)
     if not seen.add(word) and word != "after" { fail record.error("\"{word}\" is given twice") }
     match word {
-      "due" => due = notation.parse_end(value) else fail bad_date(record, value)
-      "latest" => latest = notation.parse_day_end(value)
+      "due" => fields.due = notation.parse_end(value) else fail bad_date(record, value)
+      "latest" => fields.latest = notation.parse_day_end(value)
         else fail record.error("latest should be a date with no time, not \"{value}\"")
-      "firm" if value.is_empty() => is_firm = true
-      "from" => not_before = notation.parse_start(value) else fail bad_date(record, value)
-      "done" => done = length(record, "done", value)
-      "min" => minimum = length(record, "min", value)
-      "warm-up" => warm_up = length(record, "warm-up", value)
-      "review" => review = length(record, "review", value)
-      "after" => after.push(value)
-      "focus" if value.is_empty() => needs_focus = true
+      "firm" if value.is_empty() => fields.is_firm = true
+      "from" => fields.not_before = notation.parse_start(value) else fail bad_date(record, value)
+      "done" => fields.done = length(record, "done", value)
+      "min" => fields.minimum = length(record, "min", value)
+      "warm-up" => fields.warm_up = length(record, "warm-up", value)
+      "review" => fields.review = length(record, "review", value)
+      "after" => fields.after.push(value)
+      "focus" if value.is_empty() => fields.needs_focus = true
       else => fail record.error(
         "expected due, latest, firm, from, done, min, warm-up, review, after or focus, not \"{field}\""
       )
     }
   }
 
-  deadline = due else fail record.error("the task needs a deadline, such as due 2027-01-15")
-  if not_before >= deadline { fail record.error("\"from\" has to be before \"due\"") }
-  if latest is some(end) {
-    if is_firm {
-      fail record.error("a task can't have both \"firm\" and \"latest\"")
-    }
+  fields
+}
 
-    if end < deadline { fail record.error("\"latest\" can't be before \"due\"") }
+fn check_dates(record: Record, fields: Fields, due: Int) {
+  if fields.not_before >= due { fail record.error("\"from\" has to be before \"due\"") }
+  latest = fields.latest else return
+  if fields.is_firm {
+    fail record.error("a task can't have both \"firm\" and \"latest\"")
   }
 
-  if estimate == 0 { fail record.error("the estimate has to be at least 1m") }
-  if done >= estimate {
+  if latest < due { fail record.error("\"latest\" can't be before \"due\"") }
+}
+
+fn check_lengths(record: Record, fields: Fields) {
+  if fields.estimate == 0 { fail record.error("the estimate has to be at least 1m") }
+  if fields.rest() <= 0 {
     fail record.error("\"done\" leaves nothing to plan: raise the estimate or remove the task")
   }
 
-  rest = estimate - done
-  shortest = minimum else min(rest, if needs_focus { focus_minimum } else { usual_minimum })
-  if not (1 <= shortest <= estimate) { fail record.error("min has to be from 1m to the estimate") }
-  if shortest > rest {
-    left = notation.length_text(rest)
+  minimum = fields.minimum else return
+  if not (1 <= minimum <= fields.estimate) {
+    fail record.error("min has to be from 1m to the estimate")
+  }
+
+  if minimum > fields.rest() {
+    left = notation.length_text(fields.rest())
     fail record.error("\"done\" leaves {left}, which is under min: lower min or raise the estimate")
   }
+}
 
-  task = Task {
-    name: record.name,
-    line: record.line,
-    estimate,
-    done,
-    minimum: shortest,
-    warm_up,
-    needs_focus,
-    not_before,
-    due: deadline,
-    latest: if is_firm { deadline } else { latest else Int.max_value() },
-    review,
-  }
+fn Fields.rest(self) -> Int { @estimate - @done }
 
-  Entry { task, after }
+fn Fields.default_minimum(self) -> Int {
+  min(@rest(), if @needs_focus { focus_minimum } else { usual_minimum })
 }
 
 fn length(record: Record, what: Str, text: Str) -> Int {
