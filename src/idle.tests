@@ -39,7 +39,7 @@ fn ways_to_move(given: Week, blocks: [Block], at: Int, work: Int, start: Int) ->
 // A plan that keeps every rule, and has a later block or part of one in time that was empty. It
 // adds less warm-up than the work that it brings forward.
 fn less_idle(given: Week, blocks: [Block], step: Int) -> List<Block>? {
-  busy = blocks.map(block => Span { start: block.start, end: block.end() })
+  busy = blocks.map(block => block.span())
   for empty in spans.without(given.gaps(), busy) {
     for at, block in blocks {
       if block.start < empty.end { continue }

@@ -66,9 +66,7 @@ fn chores_around(given: Week, focus_time: [Span]) -> Week {
 }
 
 fn focus_time(given: Week, blocks: [Block]) -> List<Span> {
-  blocks
-    .filter(block => given.tasks[block.task].needs_focus)
-    .map(block => Span { start: block.start, end: block.end() })
+  blocks.filter(block => given.tasks[block.task].needs_focus).map(block => block.span())
 }
 
 // Checks that in a roomy week, no other task takes time that a favored one is ready for and could
@@ -77,7 +75,7 @@ fn check_goes_first(given: Week, is_favored: fn(Int) -> Bool) {
   blocks = plan_for(given) else panic("a roomy week has a plan")
   held = blocks
     .filter(block => is_favored(block.task))
-    .map(block => Meeting { name: "held", span: Span { start: block.start, end: block.end() } })
+    .map(block => Meeting { name: "held", span: block.span() })
   open = Week { ..given, meetings: given.meetings + held }.gaps()
   for i, task in given.tasks {
     if not is_favored(i) { continue }

@@ -67,8 +67,8 @@ pub spec fn can_move_alone(request: Request, task: Int, due: Int) -> Bool {
 fn only_one(request: Request) -> Int? {
   claim every late in 0..request.tasks.size { is_just(request, late) == (result == late) }
 
-  first = request.tasks.find_where(task => task.due <= request.ahead.start)
-  last = request.tasks.find_last_where(task => task.due <= request.ahead.start)
+  first = request.tasks.find_where(task => task.is_overdue(request.ahead.start))
+  last = request.tasks.find_last_where(task => task.is_overdue(request.ahead.start))
   if first == last { first } else { none }
 }
 

@@ -132,7 +132,7 @@ fn demand_row(week: Week, demand: Demand) -> List<Text> {
   task = week.tasks[demand.task]
   warm_up = if demand.warm_up > 0 { " + {length_text(demand.warm_up)} warm-up" } else { "" }
   var notes: List<Text> = ["due {end_text(task.due)}"]
-  if task.due <= week.start { notes.push("overdue") }
+  if task.is_overdue(week.start) { notes.push("overdue") }
   if task.not_before > week.start { notes.push("from {start_text(task.not_before)}") }
   if task.review > 0 { notes.push("needs {length_text(task.review)} for review") }
   for earlier in task.after { notes.push("after {week.tasks[earlier].name}") }
@@ -151,9 +151,8 @@ fn agenda(week: Week, blocks: [Block]) -> Text {
   for block in blocks {
     task = week.tasks[block.task]
     left[block.task] -= block.work
-    span = Span { start: block.start, end: block.end() }
     entries.push(Entry {
-      span,
+      span: block.span(),
       title: task.name,
       detail: block_detail(task, block, left[block.task]),
     })

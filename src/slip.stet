@@ -131,7 +131,8 @@ fn smallest_first(request: Request, dues: [Int]) -> List<Int> {
 // Puts deadlines back, as long as a search with the `allowed` effort still finds a plan. It tries a
 // batch at a time, and splits one that doesn't fit.
 fn put_back(request: Request, edit dues: List<Int>, allowed: Int, edit effort_left: Int) {
-  ahead = smallest_first(request, dues).filter(i => request.tasks[i].due > request.ahead.start)
+  ahead =
+    smallest_first(request, dues).filter(i => not request.tasks[i].is_overdue(request.ahead.start))
   var batches: List<List<Int>> = [ahead]
   while effort_left > 0 and batches.pop() is some(batch) {
     if batch.is_empty() { continue }

@@ -1,5 +1,4 @@
 // Splits a week in two, so that the tasks that are hard to fit can be planned before the others.
-import ./spans { Span }
 import ./week { Block, Meeting, Task, Week }
 import ./windows
 
@@ -43,7 +42,6 @@ pub fn Stage.new(week: Week, is_chosen: [Bool], placed: [Block]) -> Stage {
     positions.push(i)
   }
 
-  held =
-    placed.map(block => Meeting { name: "", span: Span { start: block.start, end: block.end() } })
+  held = placed.map(block => Meeting { name: "", span: block.span() })
   Stage { week: Week { ..week, meetings: week.meetings + held, tasks }, positions }
 }

@@ -29,6 +29,9 @@ pub data Task {
 // The work that's still to be planned.
 pub fn Task.rest(self) -> Int { @estimate - @done }
 
+// Its deadline has passed when the plan starts.
+pub fn Task.is_overdue(self, start: Int) -> Bool { @due <= start }
+
 // The first block of a task that's partly done resumes it, too.
 pub fn Task.first_warm_up(self) -> Int {
   if @done > 0 { @warm_up } else { 0 }
@@ -57,6 +60,8 @@ pub fn are_in_waiting_order(tasks: [Task]) -> Bool {
 pub data Block { task: Size, start: Int, warm_up: Int, work: Int }
 
 pub fn Block.end(self) -> Int { @start + @warm_up + @work }
+
+pub fn Block.span(self) -> Span { Span { start: @start, end: @end() } }
 
 // The working hours that no meeting takes.
 pub fn Week.gaps(self) -> List<Span> {
