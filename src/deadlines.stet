@@ -94,7 +94,8 @@ pub fn obstacle(request: Request, dues: [Int], allowed: Int, edit effort_left: I
   }
 }
 
-pub fn give_plan(request: Request, dues: [Int], allowed: Int, edit effort_left: Int) -> Bool {
+// Whether the planner finds a plan with these deadlines.
+pub fn finds_plan_with(request: Request, dues: [Int], allowed: Int, edit effort_left: Int) -> Bool {
   claim result == planner.finds_plan(week_with(request, dues), allowed)
 
   obstacle(request, dues, allowed, edit effort_left) is none

@@ -214,7 +214,7 @@ fn worst_span(long_gaps: Timeline, by_end: [Demand], shortest_gap: Int) -> Span?
   worst
 }
 
-// Counts the stretch again, in the plainest way, so that a slip in `worst_span` can't be reported.
+// Recounts the stretch in the plainest way, so that a mistake in `worst_span` can't be reported.
 fn measure(week: Week, free: Timeline, all: [Demand], span: Span, shortest_gap: Int) -> Stretch {
   proved require week.has_gaps(free.spans) and are_required(week, all, shortest_gap)
   claim is_short(week, result) and result.shortest_gap == shortest_gap

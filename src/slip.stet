@@ -1,6 +1,6 @@
 // Finds deadlines to move, for a week that has no plan.
 import ./cheaper
-import ./deadlines { give_plan, next_day_end, replacing }
+import ./deadlines { finds_plan_with, next_day_end, replacing }
 import ./horizon { Request }
 import ./notation { minutes_per_day }
 import ./overdue
@@ -116,7 +116,7 @@ fn loosest(request: Request, edit effort_left: Int) -> List<Int>? {
   loop {
     dues = deadlines.furthest(request, last + days * minutes_per_day)
     if dues == tried { return none }
-    if give_plan(request, dues, full_effort, edit effort_left) { return dues }
+    if finds_plan_with(request, dues, full_effort, edit effort_left) { return dues }
     if effort_left <= 0 { return none }
     tried = dues
     days *= 2
@@ -182,7 +182,7 @@ fn shorten_group(
     days = (low + high) / 2
     var nearer = copy dues
     for (i, due) in nearest { nearer[i] = min(dues[i], due + days * minutes_per_day) }
-    if give_plan(request, nearer, allowed, edit effort_left) {
+    if finds_plan_with(request, nearer, allowed, edit effort_left) {
       dues = nearer
       high = days
     } else {
@@ -245,12 +245,12 @@ fn earlier_due(
 
   was = request.tasks[task].due
   day_before = max(dues[task] - minutes_per_day, was)
-  if give_plan(request, replacing(dues, task, day_before), allowed, edit effort_left) {
+  if finds_plan_with(request, replacing(dues, task, day_before), allowed, edit effort_left) {
     return day_before
   }
 
   if day_before > was
-      and give_plan(request, replacing(dues, task, was), allowed, edit effort_left) {
+      and finds_plan_with(request, replacing(dues, task, was), allowed, edit effort_left) {
     return was
   }
 

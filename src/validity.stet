@@ -8,7 +8,7 @@ import ./week { Block, Task, Week }
 // The promises that a valid plan is proved to keep, put as a user would put them.
 pub spec fn keeps_promises(week: Week, blocks: [Block]) -> Bool {
   (every block in blocks { is_sound(week, block) })
-    and are_apart(blocks)
+    and are_in_sequence(blocks)
     and every i, task in week.tasks {
       is_worked(task, blocks_of(blocks, i))
         and is_done(week, task, blocks_of(blocks, i), task.due)
@@ -30,7 +30,8 @@ pub spec fn is_sound(week: Week, block: Block) -> Bool {
     and every minute in block.start..end_of(block) { week.is_free(minute) }
 }
 
-pub spec fn are_apart(blocks: [Block]) -> Bool {
+// Each block is over by the time that the next starts, which may be at once.
+pub spec fn are_in_sequence(blocks: [Block]) -> Bool {
   every i in 0..blocks.size {
     every j in 0..i { end_of(blocks[j]) <= blocks[i].start }
   }
@@ -58,7 +59,7 @@ pub spec fn waits_for(week: Week, blocks: [Block], later: Int, earlier: Int) -> 
 
 // The blocks take only free minutes of the window, and none twice.
 pub spec fn fit_in(week: Week, blocks: [Block], window: Span) -> Bool {
-  are_apart(blocks) and every block in blocks {
+  are_in_sequence(blocks) and every block in blocks {
     window.start <= block.start < end_of(block) <= window.end
       and every minute in block.start..end_of(block) { week.is_free(minute) }
   }
@@ -106,11 +107,12 @@ fn is_allowed(week: Week, block: Block) -> Bool {
 }
 
 fn are_in_order(blocks: [Block]) -> Bool {
-  claim result == are_apart(blocks)
+  claim result == are_in_sequence(blocks)
 
   var latest_end = Int.min_value()
   for at, block in blocks {
-    invariant are_apart(blocks[..at]) and every done in blocks[..at] { end_of(done) <= latest_end }
+    invariant are_in_sequence(blocks[..at])
+      and every done in blocks[..at] { end_of(done) <= latest_end }
     invariant latest_end == Int.min_value() or any j in 0..at { end_of(blocks[j]) == latest_end }
 
     if block.start < latest_end { return false }
@@ -121,7 +123,7 @@ fn are_in_order(blocks: [Block]) -> Bool {
 }
 
 fn are_all_finished(week: Week, blocks: [Block]) -> Bool {
-  proved require are_apart(blocks) and every block in blocks { is_sound(week, block) }
+  proved require are_in_sequence(blocks) and every block in blocks { is_sound(week, block) }
   claim result == keeps_promises(week, blocks)
 
   for index, task in week.tasks {
@@ -153,7 +155,7 @@ fn pays_to_resume(task: Task, own: [Block]) -> Bool {
 // Whether the task's last block and its review are both over at `time`.
 fn is_done_by(week: Week, blocks: [Block], task: Size, time: Int) -> Bool {
   proved require task < week.tasks.size
-  proved require are_apart(blocks) and every block in blocks { is_sound(week, block) }
+  proved require are_in_sequence(blocks) and every block in blocks { is_sound(week, block) }
   claim result
     == (blocks_of(blocks, task).size > 0
       and is_done(week, week.tasks[task], blocks_of(blocks, task), time))

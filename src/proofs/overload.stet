@@ -93,7 +93,7 @@ proof fn plan_fits_the_gaps(week: Week, blocks: List<Block>, stretch: Stretch, g
   plan_meets_all(week, blocks, stretch.demands, stretch.shortest_gap)
 
   // The stretch's blocks don't overlap, so their minutes can be added up.
-  validity.some_stay_apart(blocks, block => is_for(stretch.demands, block))
+  validity.some_stay_in_sequence(blocks, block => is_for(stretch.demands, block))
   prove every demand in stretch.demands {
     every block in blocks_of(blocks, demand.task) {
       stretch.span.start <= block.start and end_of(block) <= stretch.span.end
@@ -140,7 +140,7 @@ proof fn plan_meets(week: Week, blocks: List<Block>, demand: Demand) {
   own = blocks_of(blocks, demand.task)
   task = week.tasks[demand.task]
   windows.plans_stay_inside(week, blocks, demand.task, demand.window)
-  validity.some_stay_apart(blocks, block => block.task == demand.task)
+  validity.some_stay_in_sequence(blocks, block => block.task == demand.task)
   validity.warm_ups_add_up(task, own)
   prove validity.fit_in(week, own, demand.window)
 }

@@ -1,15 +1,15 @@
 part of validity
 
-pub proof fn some_stay_apart(blocks: [Block], is_kept: fn(Block) -> Bool) {
-  require are_apart(blocks)
-  claim are_apart(blocks.filter(is_kept))
+pub proof fn some_stay_in_sequence(blocks: [Block], is_kept: fn(Block) -> Bool) {
+  require are_in_sequence(blocks)
+  claim are_in_sequence(blocks.filter(is_kept))
   decreases blocks.size
 
-  if blocks.size > 0 { some_stay_apart(blocks[..blocks.size - 1], is_kept) }
+  if blocks.size > 0 { some_stay_in_sequence(blocks[..blocks.size - 1], is_kept) }
 }
 
 proof fn first_block_waits_longest(week: Week, blocks: [Block], later: Int, earlier: Int) {
-  require are_apart(blocks), every block in blocks { is_sound(week, block) }
+  require are_in_sequence(blocks), every block in blocks { is_sound(week, block) }
   require blocks_of(blocks, later).size > 0, 0 <= earlier < week.tasks.size
   claim waits_for(week, blocks, later, earlier) == is_done(
     week,
@@ -18,7 +18,7 @@ proof fn first_block_waits_longest(week: Week, blocks: [Block], later: Int, earl
     blocks_of(blocks, later)[0].start,
   )
 
-  some_stay_apart(blocks, block => block.task == later)
+  some_stay_in_sequence(blocks, block => block.task == later)
 }
 
 // A length's minutes beyond `allowance`, if it's at least `shortest`. Two lengths are never worth
@@ -49,7 +49,7 @@ pub proof fn blocks_are_worth_less(
 }
 
 proof fn worth_until(blocks: [Block], gaps: [Span], time: Int, shortest: Int, allowance: Int) {
-  require are_apart(blocks), 0 <= allowance <= shortest
+  require are_in_sequence(blocks), 0 <= allowance <= shortest
   require every block in blocks {
     block.start < end_of(block) <= time
       and any gap in gaps { gap.start <= block.start and end_of(block) <= gap.end }
@@ -74,7 +74,7 @@ pub proof fn warm_ups_add_up(task: Task, own: [Block]) {
 }
 
 pub proof fn blocks_take_free_time(week: Week, blocks: [Block], from: Int, to: Int) {
-  require are_apart(blocks), from <= to
+  require are_in_sequence(blocks), from <= to
   require every block in blocks {
     is_sound(week, block) and from <= block.start and end_of(block) <= to
   }

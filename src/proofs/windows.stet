@@ -68,7 +68,7 @@ spec fn extent(week: Week, blocks: [Block], task: Int) -> Span {
 
   own = blocks_of(blocks, task)
   prove own.size > 0
-  proof validity.some_stay_apart(blocks, block => block.task == task)
+  proof validity.some_stay_in_sequence(blocks, block => block.task == task)
   proof validity.blocks_take_free_time(week, own, own[0].start, end_of(own[own.size - 1]))
   Span { start: own[0].start, end: end_of(own[own.size - 1]) }
 }
