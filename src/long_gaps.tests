@@ -7,8 +7,7 @@ import ./spans { Span }
 import ./week { Block, Meeting, Task, Week }
 
 fn plan_for(given: Week) -> List<Block>? {
-  var effort = 100_000
-  if planner.plan(given, edit effort) is :planned(blocks) { blocks } else { none }
+  if planner.verdict(given, 100_000) is :planned(blocks) { blocks } else { none }
 }
 
 // A week's work with two months to do it in, so that every chore can wait. The chores are due
@@ -111,7 +110,7 @@ test "a chore that can wait never holds up one that focus work waits for" (seed:
 
 // A roomy week with up to 15 more tasks, which can all start at one time in the first two days.
 // Each is focus work, or has some waiting for it.
-fn crowded_week(seed: Int) -> Week {
+fn week_with_many_in_line(seed: Int) -> Week {
   var rng = random.new(seed + 1), given = roomy_week(seed)
   not_before = 1440 * rng.below(2) + 30 * rng.between(19, 28)
   design = Task {
@@ -139,7 +138,7 @@ fn crowded_week(seed: Int) -> Week {
 test "focus work and what it waits for go ahead of chores, however many tasks are in line" {
   set_time_limit(120s)
   for seed in 0..500 {
-    given = crowded_week(seed)
+    given = week_with_many_in_line(seed)
     check_goes_first(given, i => given.tasks[i].needs_focus)
     check_goes_first(given, i => leads_to_focus(given.tasks, i))
   }
@@ -173,18 +172,11 @@ fn with_nothing_done(given: Week) -> Week {
 
 test "focus work keeps its time in tiny weeks, if trying everything fits the chores around it" {
   set_time_limit(120s)
-  kept = List
-    .filled_by(3000, seed => with_nothing_done(model.tiny_week(seed)))
-    .filter(given => given.tasks.all(task => task.after.is_empty()))
-    .filter_map(given => keeps_its_time(given, model.has_plan))
-  expect kept.size > 150 and not kept.has(false)
-}
-
-test "with tasks that are partly done, it keeps its time in those weeks too" {
-  set_time_limit(120s)
+  may_be_partly_done = each(false, true)
   var kept = 0, missed = List<Int>()
   for seed in 0..3000 {
-    given = model.tiny_week(seed)
+    drawn = model.tiny_week(seed)
+    given = if may_be_partly_done { drawn } else { with_nothing_done(drawn) }
     if not given.tasks.all(task => task.after.is_empty()) { continue }
     is_kept = keeps_its_time(given, model.has_plan) else continue
     if is_kept { kept += 1 } else { missed.push(seed) }

@@ -1,17 +1,8 @@
-import ./calendar
-import ./spans { Span }
-import ./task_file
-
-const monday = notation.parse_start("2027-01-11") else 0
+import ./samples { monday, request_for }
 
 // How many days after today the first task is moved to, with a year to move in.
 fn days_moved(task_lines: [Text], edit effort: Int) -> Int? {
-  request = Request {
-    tasks: task_file.parse(task_lines.join("\n"), 0),
-    calendar: calendar.parse("hours mon-sun 09:00-10:00"),
-    ahead: Span { start: monday, end: monday + 365 * 1440 },
-  }
-
+  request = request_for(task_lines, "hours mon-sun 09:00-10:00", 365, warm_up: 0)
   move_alone(request, edit effort).map(dues => (dues[0] - monday) / 1440 - 1)
 }
 

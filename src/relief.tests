@@ -65,7 +65,7 @@ test "in tiny weeks, the meetings named are optional, enough, and all needed" {
 
 // A week that's a little too full. Some of its optional meetings are outside working hours, or
 // overlap others.
-fn crowded_week(seed: Int) -> Week {
+fn overfull_week(seed: Int) -> Week {
   var given = samples.mixed_week(seed, 5, 85), rng = random.new(seed + 1)
   for _ in 0..6 {
     start = 1440 * rng.below(5) + 30 * rng.between(14, 36)
@@ -75,23 +75,18 @@ fn crowded_week(seed: Int) -> Week {
   given
 }
 
-// This searches as hard as the command does.
-fn is_planned(given: Week) -> Bool {
-  var effort = planner.full_effort
-  planner.plan(given, edit effort) is :planned(_)
-}
-
 // The seeds are few, since each meeting that's needed can take a whole search.
 test "in ordinary weeks, the meetings named give a plan, and keeping any one of them gives none" {
   set_time_limit(600s)
   var named = 0
   for seed in 0..12 {
-    given = crowded_week(seed)
-    if is_planned(given) { continue }
+    given = overfull_week(seed)
+    if planner.finds_plan(given, planner.full_effort) { continue }
     :enough(skip, is_settled) = find(given) else continue
-    expect is_settled and is_planned(given.skipping(skip.meetings))
+    expect is_settled and planner.finds_plan(given.skipping(skip.meetings), planner.full_effort)
     for kept in skip.meetings {
-      expect not is_planned(given.skipping(skip.meetings.filter(i => i != kept)))
+      others = given.skipping(skip.meetings.filter(i => i != kept))
+      expect not planner.finds_plan(others, planner.full_effort)
     }
 
     named += skip.meetings.size
@@ -104,11 +99,11 @@ test "advice that's cut short says so, gives a plan, and names only meetings tha
   set_time_limit(300s)
   var cut_short = 0
   for seed in 0..60 {
-    given = crowded_week(seed)
+    given = overfull_week(seed)
     :enough(skip, false) = find(given, seed % 4 * short_search) else continue
     cut_short += 1
     rest = given.skipping(skip.meetings)
-    expect is_planned(rest)
+    expect planner.finds_plan(rest, planner.full_effort)
     for kept in skip.meetings {
       others = given.skipping(skip.meetings.filter(i => i != kept))
       expect model.free_minutes(others, 0, 5 * 1440) < model.free_minutes(rest, 0, 5 * 1440)

@@ -1,7 +1,27 @@
-// Weeks for other modules' tests.
+// Weeks and requests for other modules' tests.
 import random
+import ./calendar
+import ./horizon { Request }
+import ./notation
 import ./spans { Span }
+import ./task_file
 import ./week { Meeting, Task, Week }
+
+pub const monday = notation.parse_start("2027-01-11") else 0
+
+// What the command makes of these files, for some days from `monday`.
+pub fn request_for(
+  task_lines: [Text],
+  calendar_text: Str,
+  days: Int,
+  warm_up: Int = 10,
+) -> Request {
+  Request {
+    tasks: task_file.parse(task_lines.join("\n"), warm_up),
+    calendar: calendar.parse(calendar_text),
+    ahead: Span { start: monday, end: monday + days * 1440 },
+  }
+}
 
 // Working days from 09:00 to 17:00, with a few meetings in each and no tasks.
 pub fn office_days(edit rng: random.Rng, days: Int) -> Week {

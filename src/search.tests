@@ -12,6 +12,12 @@ fn plan(gaps: [(Int, Int)], tasks: [Task]) -> List<(Int, Int, Int, Int)> {
   blocks.map(block => (Int(block.task), block.start, block.warm_up, block.work))
 }
 
+// This judges the search alone, before the planner fills any idle time.
+fn finds_valid_plan(given: Week, allowed: Int = planner.full_effort) -> Bool {
+  var effort = allowed
+  find_plan(given, edit effort) is :found(blocks) and validity.is_valid(given, blocks)
+}
+
 fn chore(estimate: Int, due: Int) -> Task {
   Task { name: "chore", estimate, minimum: 30, warm_up: 10, due }
 }
@@ -87,17 +93,14 @@ test "a block is cut short if the later gaps couldn't hold the rest of its task"
 // short.
 test "it finds a plan for weeks with room to spare, whose focus work has to be split just so" {
   given = each(samples.mixed_week(237, 5, 70), samples.mixed_week(1524, 10, 60))
-  var effort = 100_000
-  expect find_plan(given, edit effort) is :found(blocks) and validity.is_valid(given, blocks)
+  expect finds_valid_plan(given, 100_000)
 }
 
 test "it finds a plan for weeks and months that are 95% full" {
   set_time_limit(120s)
   days = each(5, 20)
   for seed in 0..40 {
-    given = samples.planted_week(seed, days, 95)
-    var effort = 2_000_000
-    expect find_plan(given, edit effort) is :found(blocks) and validity.is_valid(given, blocks)
+    expect finds_valid_plan(samples.planted_week(seed, days, 95), 2_000_000)
   }
 }
 
@@ -105,20 +108,20 @@ test "it finds a plan for those too, when some tasks are partly done" {
   set_time_limit(120s)
   days = each(5, 20)
   for seed in 0..40 {
-    expect is_planned(samples.partly_done(samples.planted_week(seed, days, 95), seed))
+    expect finds_valid_plan(samples.partly_done(samples.planted_week(seed, days, 95), seed))
   }
-}
-
-fn is_planned(given: Week) -> Bool {
-  var effort = planner.full_effort
-  find_plan(given, edit effort) is :found(blocks) and validity.is_valid(given, blocks)
 }
 
 test "two short tasks share the only gap that holds both, wherever they are in the file" {
   hours =
     List.filled_by(8, i => Span { start: 100 * i, end: 100 * i + if i == 0 { 60 } else { 50 } })
   (long, short) = (List.filled(7, chore(45, 800)), List.filled(2, chore(30, 800)))
-  expect is_planned(Week { start: 0, hours, meetings: [], tasks: each(short + long, long + short) })
+  expect finds_valid_plan(Week {
+    start: 0,
+    hours,
+    meetings: [],
+    tasks: each(short + long, long + short),
+  })
 }
 
 fn percent_full(given: Week) -> Int {
@@ -133,7 +136,7 @@ test "it plans weeks and months that are under 75% full, however few gaps suit a
     .filled_by(300, seed => samples.choppy_week(seed, days, percent))
     .filter(given => percent_full(given) < 75)
   expect roomy.size > 200
-  expect roomy.count(given => not is_planned(given)) == 0
+  expect roomy.count(given => not finds_valid_plan(given)) == 0
 }
 
 test "a task that has to start first does, however many that are as urgent start just after it" {
@@ -145,7 +148,9 @@ test "a task that has to start first does, however many that are as urgent start
 test "it plans projects around any daily routine, over weeks or months" {
   set_time_limit(300s)
   (days, percent) = (each(15, 60), each(40, 85))
-  for seed in 0..100 { expect is_planned(samples.routine_days(seed, days, percent)) }
+  for seed in 0..100 {
+    expect finds_valid_plan(samples.routine_days(seed, days, percent))
+  }
 }
 
 // The advice is tried with little effort, and has to work when it's taken and run with all of it.

@@ -1,21 +1,9 @@
 import random
-import ./calendar
-import ./samples
+import ./report
+import ./samples { monday, request_for }
 import ./sketch
 import ./spans { Span }
-import ./task_file
 import ./week { Task }
-import ./report
-
-const monday = notation.parse_start("2027-01-11") else 0
-
-fn request_for(task_lines: [Text], calendar_text: Str, days: Int) -> Request {
-  Request {
-    tasks: task_file.parse(task_lines.join("\n"), 10),
-    calendar: calendar.parse(calendar_text),
-    ahead: Span { start: monday, end: monday + days * 1440 },
-  }
-}
 
 // Each move, as the task's name and the day of January that it's now due on.
 fn moves_for(task_lines: [Text], calendar_text: Str = "hours mon-fri 09:00-12:00") -> List<Text> {
@@ -99,8 +87,9 @@ fn rank(request: Request, dues: [Int]) -> (Int, Int, List<Bool>, List<Int>) {
   (delays.count(delay => delay > 0), delays.sum(), delays.map(delay => delay > 0), delays)
 }
 
-// The search is short, since there are thousands of choices to try.
-fn is_planned(request: Request, dues: [Int]) -> Bool {
+// Whether these deadlines give a plan, judged without the code in deadlines.stet. The search is
+// short, since there are thousands of choices to try.
+fn choice_works(request: Request, dues: [Int]) -> Bool {
   tasks = List.filled_by(dues.size, i => Task { ..request.tasks[i], due: dues[i] })
   planner.finds_plan(Request { ..request, tasks }.selection().week, short_search)
 }
@@ -110,9 +99,9 @@ test "with a few tasks, the moves are the best that trying every choice finds" {
   var several = 0, hopeless = 0
   for seed in 0..300 {
     request = small_request(seed)
-    if is_planned(request, deadlines.as_written(request)) { continue }
+    if choice_works(request, deadlines.as_written(request)) { continue }
     in_order = all_choices(request).sorted_by(dues => rank(request, dues))
-    best = in_order.first_where(dues => is_planned(request, dues))
+    best = in_order.first_where(dues => choice_works(request, dues))
     expect find(request).map(found => (found.dues, found.is_settled))
       == best.map(dues => (dues, true))
     if best is some(dues) {
@@ -129,7 +118,7 @@ test "a search that's cut short says so, and its moves are still allowed and giv
   var cut_short = 0
   for seed in 0..100 {
     request = small_request(seed)
-    if is_planned(request, deadlines.as_written(request)) { continue }
+    if choice_works(request, deadlines.as_written(request)) { continue }
     found = find(request, seed % 4 * 50_000) else continue
     warning = "\n\nSome of these may move more than needed.\n\n"
     (list, some(rest)) = report.slipped(request, found).cut_text(warning) else {
@@ -140,7 +129,7 @@ test "a search that's cut short says so, and its moves are still allowed and giv
     cut_short += 1
     expect not found.is_settled and all_choices(request).has(found.dues)
     expect list.lines().size == 1 + rank(request, found.dues).0
-    expect rest == report.plan(found.week, found.blocks) and is_planned(request, found.dues)
+    expect rest == report.plan(found.week, found.blocks) and choice_works(request, found.dues)
   }
 
   expect cut_short > 30

@@ -1,4 +1,4 @@
-import ./spans
+import ./spans { Span }
 
 // Code is reviewed for an hour before Ship, and Mail waits for nothing.
 const tasks: List<Task> = [
@@ -7,7 +7,7 @@ const tasks: List<Task> = [
   Task { name: "Ship", estimate: 30, minimum: 30, due: 300, after: [1] },
 ]
 
-const day = Week { start: 0, hours: [spans.Span { start: 0, end: 300 }], meetings: [], tasks }
+const day = Week { start: 0, hours: [Span { start: 0, end: 300 }], meetings: [], tasks }
 
 test "a task is chosen with all that it waits for, and still waits for them" {
   var is_chosen = List.filled(3, false)
@@ -19,6 +19,6 @@ test "a task is chosen with all that it waits for, and still waits for them" {
 test "the first stage leaves time for the second, which waits for its reviews" {
   expect Stage(day, [false, true, false], []).week.tasks[0].due == 270
   rest = Stage(day, [true, false, true], [Block { task: 1, start: 0, warm_up: 0, work: 60 }]).week
-  expect rest.gaps() == [spans.Span { start: 60, end: 300 }]
+  expect rest.gaps() == [Span { start: 60, end: 300 }]
   expect rest.tasks[1].not_before == 120 and rest.tasks[1].after == []
 }
