@@ -1,38 +1,12 @@
 #!/bin/sh
 # Gives the built program, $PROGRAM, --slip and a year of tasks, and sees that it answers in time.
 set -eu
-
-# Each run takes up to 10 seconds of CPU time, or twice that without --thorough. The rest is for a
-# slower machine.
-ulimit -t 50
-
-cat > calendar <<'END'
-hours mon-fri 09:00-12:00 13:00-17:00
-Standup  | mon-fri 09:45-10:00
-Planning | mon 14:00-15:00
-Talk     | tue,thu 15:00-16:30 | optional
-Coffee   | mon,wed 16:30-17:00 | optional
-END
-
-fail() {
-  echo "${PWD##*/}: $1, but got: $(head -5 out)"
-  exit 1
-}
+. "$(dirname "$0")/year.sh"
 
 days=730
 
 plan() {
-  "$PROGRAM" "$@" ../calendar --from 2027-01-01 --days "$days"
-}
-
-# Cuts some minutes of work into a number of tasks, which are due all through 2027.
-write_year() {
-  awk -v minutes="$1" -v count="$2" 'BEGIN {
-    for (i = 1; i <= count; i++) {
-      month = int((12 * i + count - 1) / count)
-      printf "task-%d | %dm | due 2027-%02d-28\n", i, minutes / count + i % 7, month
-    }
-  }' > tasks
+  "$PROGRAM" "$@" calendar --from 2027-01-01 --days "$days"
 }
 
 # Sees that deadlines move, and that writing them into the file gives the plan that was printed.
@@ -81,12 +55,4 @@ too_full() {
   grep -qx 'Some of these may move more than needed.' out || fail "expected a warning"
 }
 
-runs=
-for case in one_overdue one_overdue_in_a_full_year too_full; do
-  (mkdir "$case" && cd "$case" && "$case") &
-  runs="$runs $!"
-done
-
-status=0
-for run in $runs; do wait "$run" || status=1; done
-exit "$status"
+run_cases one_overdue one_overdue_in_a_full_year too_full
