@@ -5,6 +5,7 @@ import system
 import time
 import zone
 import ./calendar
+import ./effort { full_effort }
 import ./horizon { Request }
 import ./notation
 import ./planner
@@ -108,10 +109,10 @@ fn in_file(file: cli.File, e: LineError) -> BadInput {
 fn answer(request: Request, week: Week, may_slip: Bool) -> (Exit, Text) {
   claim if result.0 is :impossible { validity.has_no_plan(week) }
   claim if result.0 is :planned { not validity.has_no_plan(week) }
-  claim (result.0 is :planned) == planner.finds_plan(week, planner.full_effort)
+  claim (result.0 is :planned) == planner.finds_plan(week, full_effort)
   claim if result.0 is :slipped { may_slip }
 
-  (exit, trouble) = match planner.verdict(week, planner.full_effort) {
+  (exit, trouble) = match planner.verdict(week, full_effort) {
     :planned(blocks) => return (:planned, report.plan(week, blocks))
     :impossible(stretches) => (Exit.impossible, report.impossible(week, stretches))
     :fragmented(stretches) => (Exit.no_plan, report.fragmented(week, stretches))

@@ -3,9 +3,10 @@
 // The search can miss a plan with one deadline and find it with an earlier one, so no day's outcome
 // speaks for another's. Given enough effort, this tries every day before the one that it returns.
 import ./deadlines { next_day_end, replacing }
+import ./effort { full_effort }
 import ./horizon { Request }
 import ./notation { minutes_per_day }
-import ./planner { full_effort }
+import ./planner
 
 // `--days` may reach thousands of years ahead, and laying those out takes a lot of memory.
 const max_stride_days = 365

@@ -12,13 +12,6 @@ pub type Verdict =
   | fragmented(List<Stretch>)
   | not_found(hardest: Int)
 
-// This is about a second of searching.
-pub const full_effort = 500_000_000
-
-// When many changes to a week may be tried, each gets only a short search at first.
-pub const short_search = full_effort / 250
-pub const medium_search = full_effort / 16
-
 // What the search uses is taken off `effort`.
 pub fn plan(week: Week, edit effort: Int) -> Verdict {
   claim if result is :planned(blocks) { validity.is_valid(week, blocks) }

@@ -1,8 +1,9 @@
 // Finds optional meetings to skip, for a week that has no plan.
 part proofs/relief
 
+import ./effort { about_ten_seconds, full_effort, medium_search, short_search }
 import ./overload { Stretch }
-import ./planner { medium_search, short_search }
+import ./planner
 import ./spans
 import ./validity
 import ./week { Block, Week }
@@ -18,15 +19,12 @@ pub type Relief =
   | still_overloaded(List<Stretch>)
   | still_no_plan
 
-// With the two searches that come before it, this takes up to about ten seconds.
-const advice_effort = 16 * planner.full_effort
-
 // `budget` is the effort to spend on shortening the list.
-pub fn find(week: Week, budget: Int = advice_effort) -> Relief {
+pub fn find(week: Week, budget: Int = about_ten_seconds) -> Relief {
   claim is_true(week, result)
   claim if result is :enough(skip, _) { each_frees_time(week, skip.meetings) }
   claim if result is :enough(skip, true) {
-    every kept in skip.meetings { is_needed(week, skip.meetings, kept, planner.full_effort) }
+    every kept in skip.meetings { is_needed(week, skip.meetings, kept, full_effort) }
   }
 
   // You're never told that skipping is no use when some choice of meetings would give a plan.
@@ -37,7 +35,7 @@ pub fn find(week: Week, budget: Int = advice_effort) -> Relief {
   optional = List.filled_by(week.meetings.size, i => i).filter(i => week.meetings[i].is_optional)
   if optional.is_empty() { return :nothing_optional }
 
-  var effort = planner.full_effort
+  var effort = full_effort
   rest = week.skipping(optional)
   prove every i, meeting in week.meetings { optional.has(i) == meeting.is_optional }
   all = match planner.plan(rest, edit effort) {
@@ -57,7 +55,7 @@ pub fn find(week: Week, budget: Int = advice_effort) -> Relief {
   var effort_left = budget / 2 + for_fewest + for_briefest
   _ = keep_one_by_one(week, edit best, short_search, edit effort_left)
   _ = keep_one_by_one(week, edit best, medium_search, edit effort_left)
-  is_settled = keep_one_by_one(week, edit best, planner.full_effort, edit effort_left)
+  is_settled = keep_one_by_one(week, edit best, full_effort, edit effort_left)
   :enough(best, is_settled)
 }
 

@@ -81,12 +81,12 @@ test "in ordinary weeks, the meetings named give a plan, and keeping any one of 
   var named = 0
   for seed in 0..12 {
     given = overfull_week(seed)
-    if planner.finds_plan(given, planner.full_effort) { continue }
+    if planner.finds_plan(given, full_effort) { continue }
     :enough(skip, is_settled) = find(given) else continue
-    expect is_settled and planner.finds_plan(given.skipping(skip.meetings), planner.full_effort)
+    expect is_settled and planner.finds_plan(given.skipping(skip.meetings), full_effort)
     for kept in skip.meetings {
       others = given.skipping(skip.meetings.filter(i => i != kept))
-      expect not planner.finds_plan(others, planner.full_effort)
+      expect not planner.finds_plan(others, full_effort)
     }
 
     named += skip.meetings.size
@@ -103,7 +103,7 @@ test "advice that's cut short says so, gives a plan, and names only meetings tha
     :enough(skip, false) = find(given, seed % 4 * short_search) else continue
     cut_short += 1
     rest = given.skipping(skip.meetings)
-    expect planner.finds_plan(rest, planner.full_effort)
+    expect planner.finds_plan(rest, full_effort)
     for kept in skip.meetings {
       others = given.skipping(skip.meetings.filter(i => i != kept))
       expect model.free_minutes(others, 0, 5 * 1440) < model.free_minutes(rest, 0, 5 * 1440)

@@ -1,4 +1,4 @@
-import ./planner
+import ./effort { full_effort }
 import ./samples
 import ./validity
 import ./week { Meeting, Task }
@@ -13,7 +13,7 @@ fn plan(gaps: [(Int, Int)], tasks: [Task]) -> List<(Int, Int, Int, Int)> {
 }
 
 // This judges the search alone, before the planner fills any idle time.
-fn finds_valid_plan(given: Week, allowed: Int = planner.full_effort) -> Bool {
+fn finds_valid_plan(given: Week, allowed: Int = full_effort) -> Bool {
   var effort = allowed
   find_plan(given, edit effort) is :found(blocks) and validity.is_valid(given, blocks)
 }

@@ -1,10 +1,11 @@
 // Finds deadlines to move, for a week that has no plan.
 import ./cheaper
 import ./deadlines { finds_plan_with, next_day_end, replacing }
+import ./effort { about_ten_seconds, full_effort, medium_search, short_search }
 import ./horizon { Request }
 import ./notation { minutes_per_day }
 import ./overdue
-import ./planner { full_effort, medium_search, short_search }
+import ./planner
 import ./validity
 import ./week { Block, Week }
 
@@ -12,13 +13,10 @@ import ./week { Block, Week }
 // if taking back any one move, or its last day, gives no plan.
 pub data Slip { dues: List<Int>, week: Week, blocks: List<Block>, is_settled: Bool }
 
-// With the search that comes before it, this takes up to about ten seconds. If that goes on one
-// overdue task to no avail, the other moves get as much again.
-const slip_effort = 16 * full_effort
-
 const few_tasks = 8
 
-pub fn find(request: Request, budget: Int = slip_effort) -> Slip? {
+// If the effort goes on one overdue task to no avail, the other moves get as much again.
+pub fn find(request: Request, budget: Int = about_ten_seconds) -> Slip? {
   claim if result is some(found) { is_true(request, found) }
   claim if result is some(found) {
     planner.verdict(found.week, full_effort) == :planned(found.blocks)
