@@ -3,6 +3,7 @@
 // It starts from deadlines that give none, asks the planner what's in the way, and branches on
 // which of those tasks moves. Given enough effort, it tries every choice that could be cheaper.
 import ./deadlines { Obstacle, next_day_end }
+import ./effort { Budget }
 import ./horizon { Request }
 import ./spans { Span }
 import ./timeline { Timeline }
@@ -24,7 +25,6 @@ type Search {
   working: Timeline,
   // The effort for each try.
   allowed: Int,
-  effort_left: Int,
   best: List<Int>,
   best_cost: Cost,
   // These deadlines stay where they are, since an earlier branch has tried moving them.
@@ -42,7 +42,7 @@ pub fn improve(
   limits: [Int],
   allowed: Int,
   share: Int,
-  edit effort_left: Int,
+  edit budget: Budget,
 ) -> Bool {
   period = Span { start: request.ahead.start, end: deadlines.last(request, limits) }
   var search = Search {
@@ -51,15 +51,16 @@ pub fn improve(
     limits,
     working: Timeline(request.calendar.hours_in(period)),
     allowed,
-    effort_left: share,
     best: dues,
     best_cost: cost(request, dues),
     is_held: List.filled(dues.size, false),
   }
 
-  if goal is :less_delay { search.replace_one_by_one() }
-  search.explore(deadlines.as_written(request))
-  effort_left -= share - search.effort_left
+  budget.lend(share, (edit loan) => {
+    if goal is :less_delay { search.replace_one_by_one(edit loan) }
+    search.explore(deadlines.as_written(request), edit loan)
+  })
+
   replace(edit dues, search.best) != dues
 }
 
@@ -72,20 +73,20 @@ fn cost(request: Request, dues: [Int]) -> Cost {
 
 // Looks for something cheaper in place of each of the best moves. With many tasks, there's only
 // effort for this, and the whole search would never get past its first few branches.
-fn Search.replace_one_by_one(edit self) {
+fn Search.replace_one_by_one(edit self, edit budget: Budget) {
   var untried = deadlines.moved(@request, @best)
-  while @effort_left > 0 and untried.pop() is some(task) {
+  while not budget.is_used_up() and untried.pop() is some(task) {
     before = copy @best
-    @explore(deadlines.replacing(before, task, @request.tasks[task].due))
+    @explore(deadlines.replacing(before, task, @request.tasks[task].due), edit budget)
     if @best != before { untried = deadlines.moved(@request, @best) }
   }
 }
 
 // Tries these deadlines, and if they give no plan, the later ones that might.
-fn Search.explore(edit self, take dues: List<Int>) {
-  if @effort_left <= 0 { return }
+fn Search.explore(edit self, take dues: List<Int>, edit budget: Budget) {
+  if budget.is_used_up() { return }
   spent = cost(@request, dues)
-  obstacle = deadlines.obstacle(@request, dues, @allowed, edit @effort_left) else {
+  obstacle = deadlines.obstacle(@request, dues, @allowed, edit budget) else {
     if spent < @best_cost {
       @best = dues
       @best_cost = spent
@@ -100,8 +101,11 @@ fn Search.explore(edit self, take dues: List<Int>) {
     .filter(step => @can_afford(spent, step))
     .sorted_by(step => (-step.frees, -@request.tasks[step.task].line))
   for at, step in steps {
-    if @effort_left <= 0 or @most_freed(spent, steps[at..]) < obstacle.shortfall { break }
-    if @can_afford(spent, step) { @explore(deadlines.replacing(dues, step.task, step.due)) }
+    if budget.is_used_up() or @most_freed(spent, steps[at..]) < obstacle.shortfall { break }
+    if @can_afford(spent, step) {
+      @explore(deadlines.replacing(dues, step.task, step.due), edit budget)
+    }
+
     @is_held[step.task] = true
   }
 

@@ -1,5 +1,6 @@
 // Tries a request with other deadlines. A list of `dues` has one for each of the request's tasks.
 import time
+import ./effort { Budget }
 import ./horizon { Request }
 import ./notation { day_of, minutes_per_day }
 import ./overload { Stretch }
@@ -75,16 +76,12 @@ fn tasks_with(request: Request, dues: [Int]) -> List<Task> {
 // `freed_by` has the most that moving each task's deadline could contribute.
 pub data Obstacle { shortfall: Int, freed_by: List<Int> }
 
-// It's none if there's a plan. Searches with the `allowed` effort, and takes all that this cost off
-// `effort_left`.
-pub fn obstacle(request: Request, dues: [Int], allowed: Int, edit effort_left: Int) -> Obstacle? {
+// It's none if there's a plan. Searches with the `allowed` effort, and charges all that this cost
+// to the budget.
+pub fn obstacle(request: Request, dues: [Int], allowed: Int, edit budget: Budget) -> Obstacle? {
   week = week_with(request, dues)
-  var effort = allowed
-  verdict = planner.plan(week, edit effort)
-  effort_left -= allowed
-    - effort
-    + planner.checking_effort(week)
-    + layout_effort(request, dues, week)
+  verdict = budget.lend(allowed, (edit loan) => planner.plan(week, edit loan))
+  budget.spend(planner.checking_effort(week) + layout_effort(request, dues, week))
   match verdict {
     :planned(_) => none
     :impossible(stretches) | :fragmented(stretches) => overload_of(request, week, stretches[0])
@@ -95,10 +92,10 @@ pub fn obstacle(request: Request, dues: [Int], allowed: Int, edit effort_left: I
 }
 
 // Whether the planner finds a plan with these deadlines.
-pub fn finds_plan_with(request: Request, dues: [Int], allowed: Int, edit effort_left: Int) -> Bool {
+pub fn finds_plan_with(request: Request, dues: [Int], allowed: Int, edit budget: Budget) -> Bool {
   claim result == planner.finds_plan(week_with(request, dues), allowed)
 
-  obstacle(request, dues, allowed, edit effort_left) is none
+  obstacle(request, dues, allowed, edit budget) is none
 }
 
 // Moving a deadline can take that task out of the stretch, and also those that it waits for.

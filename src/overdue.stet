@@ -3,7 +3,7 @@
 // The search can miss a plan with one deadline and find it with an earlier one, so no day's outcome
 // speaks for another's. Given enough effort, this tries every day before the one that it returns.
 import ./deadlines { next_day_end, replacing }
-import ./effort { full_effort }
+import ./effort { Budget, full_effort }
 import ./horizon { Request }
 import ./notation { minutes_per_day }
 import ./planner
@@ -13,7 +13,7 @@ const max_stride_days = 365
 
 // Returns a deadline for each task. It's none if no task or several are overdue, or if no day is
 // found. Today is tried whatever the effort.
-pub fn move_alone(request: Request, edit effort_left: Int) -> List<Int>? {
+pub fn move_alone(request: Request, edit budget: Budget) -> List<Int>? {
   claim every late in 0..request.tasks.size {
     if is_just(request, late) and can_move_alone(request, late, next_day_end(request.ahead.start)) {
       result == replacing(deadlines.as_written(request), late, next_day_end(request.ahead.start))
@@ -34,7 +34,7 @@ pub fn move_alone(request: Request, edit effort_left: Int) -> List<Int>? {
     }
 
     dues = replacing(written, task, today + day * minutes_per_day)
-    if deadlines.obstacle(request, dues, full_effort, edit effort_left) is some(obstacle) {
+    if deadlines.obstacle(request, dues, full_effort, edit budget) is some(obstacle) {
       // No day will do if a stretch is overloaded even without this task.
       if obstacle.freed_by[task] < obstacle.shortfall { break }
       failed.add(day)
@@ -43,7 +43,7 @@ pub fn move_alone(request: Request, edit effort_left: Int) -> List<Int>? {
       end = day
     }
 
-    if effort_left <= 0 { break }
+    if budget.is_used_up() { break }
   }
 
   best

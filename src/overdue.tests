@@ -1,28 +1,28 @@
 import ./samples { monday, request_for }
 
 // How many days after today the first task is moved to, with a year to move in.
-fn days_moved(task_lines: [Text], edit effort: Int) -> Int? {
+fn days_moved(task_lines: [Text], edit budget: Budget) -> Int? {
   request = request_for(task_lines, "hours mon-sun 09:00-10:00", 365, warm_up: 0)
-  move_alone(request, edit effort).map(dues => (dues[0] - monday) / 1440 - 1)
+  move_alone(request, edit budget).map(dues => (dues[0] - monday) / 1440 - 1)
 }
 
 test "an overdue task moves alone only if it may, and if no other is overdue" {
-  var effort = full_effort
-  expect days_moved(["a | 3h | due 2027-01-10 | latest 2027-01-13"], edit effort) == 2
-  expect days_moved(["a | 3h | due 2027-01-10 | latest 2027-01-12"], edit effort) is none
-  expect days_moved(["a | 1h | due 2027-01-10 | firm"], edit effort) is none
-  expect days_moved(["a | 1m | due 2027-01-10", "b | 1m | due 2027-01-10"], edit effort) is none
+  var budget = Budget(full_effort)
+  expect days_moved(["a | 3h | due 2027-01-10 | latest 2027-01-13"], edit budget) == 2
+  expect days_moved(["a | 3h | due 2027-01-10 | latest 2027-01-12"], edit budget) is none
+  expect days_moved(["a | 1h | due 2027-01-10 | firm"], edit budget) is none
+  expect days_moved(["a | 1m | due 2027-01-10", "b | 1m | due 2027-01-10"], edit budget) is none
 }
 
 test "a distant day is found with too little effort to try each before it" {
-  var effort = 3_000_000
-  expect days_moved(["a | 300h | due 2027-01-08"], edit effort) == 299 and effort <= 0
+  var budget = Budget(3_000_000)
+  expect days_moved(["a | 300h | due 2027-01-08"], edit budget) == 299 and budget.is_used_up()
 }
 
 test "no effort goes on an overdue task, if the others are impossible without it" {
-  var effort = full_effort
-  expect days_moved(["a | 1m | due 2027-01-08", "b | 2h | due 2027-01-11"], edit effort) is none
-  expect full_effort - effort < 100_000
+  var budget = Budget(full_effort)
+  expect days_moved(["a | 1m | due 2027-01-08", "b | 2h | due 2027-01-11"], edit budget) is none
+  expect budget.spent < 100_000
 }
 
 test "the first day with a plan is reached, whichever others have one" (has_plan: List<Bool>) {

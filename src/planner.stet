@@ -1,4 +1,5 @@
 // Decides whether a week has a plan, and if it hasn't, says why.
+import ./effort { Budget }
 import ./idle
 import ./overload { Stretch }
 import ./search
@@ -12,8 +13,8 @@ pub type Verdict =
   | fragmented(List<Stretch>)
   | not_found(hardest: Int)
 
-// What the search uses is taken off `effort`.
-pub fn plan(week: Week, edit effort: Int) -> Verdict {
+// Only the search is charged to the budget. `checking_effort` gives the rest.
+pub fn plan(week: Week, edit budget: Budget) -> Verdict {
   claim if result is :planned(blocks) { validity.is_valid(week, blocks) }
   claim if result is :planned(blocks) { validity.keeps_promises(week, blocks) }
   claim if result is :impossible(stretches) { overload.are_overloaded(week, stretches) }
@@ -34,7 +35,7 @@ pub fn plan(week: Week, edit effort: Int) -> Verdict {
     return :fragmented(fragmented)
   }
 
-  match search.find_plan(week, edit effort) {
+  match search.find_plan(week, edit budget) {
     :found(rough) => {
       blocks = idle.fill(week, rough)
       if not validity.is_valid(week, blocks) { panic("the search made a plan that breaks a rule") }
@@ -45,8 +46,8 @@ pub fn plan(week: Week, edit effort: Int) -> Verdict {
 }
 
 pub fn verdict(week: Week, allowed: Int) -> Verdict {
-  var effort = allowed
-  plan(week, edit effort)
+  var budget = Budget(allowed)
+  plan(week, edit budget)
 }
 
 // Whether the planner finds a plan with this effort. It may miss one that exists.

@@ -2,8 +2,8 @@ import ./model
 
 fn check_against_model(seed: Int) -> Verdict {
   given = model.tiny_week(seed)
-  var effort = 100_000
-  verdict = plan(given, edit effort)
+  var budget = Budget(100_000)
+  verdict = plan(given, edit budget)
   expect (verdict is :planned(_)) == model.has_plan(given)
   if verdict is :impossible(stretches) {
     expect not stretches.is_empty()

@@ -1,7 +1,7 @@
 // Finds optional meetings to skip, for a week that has no plan.
 part proofs/relief
 
-import ./effort { about_ten_seconds, full_effort, medium_search, short_search }
+import ./effort { Budget, about_ten_seconds, full_effort, medium_search, short_search }
 import ./overload { Stretch }
 import ./planner
 import ./spans
@@ -19,8 +19,8 @@ pub type Relief =
   | still_overloaded(List<Stretch>)
   | still_no_plan
 
-// `budget` is the effort to spend on shortening the list.
-pub fn find(week: Week, budget: Int = about_ten_seconds) -> Relief {
+// `total_effort` is for shortening the list.
+pub fn find(week: Week, total_effort: Int = about_ten_seconds) -> Relief {
   claim is_true(week, result)
   claim if result is :enough(skip, _) { each_frees_time(week, skip.meetings) }
   claim if result is :enough(skip, true) {
@@ -35,27 +35,30 @@ pub fn find(week: Week, budget: Int = about_ten_seconds) -> Relief {
   optional = List.filled_by(week.meetings.size, i => i).filter(i => week.meetings[i].is_optional)
   if optional.is_empty() { return :nothing_optional }
 
-  var effort = full_effort
   rest = week.skipping(optional)
   prove every i, meeting in week.meetings { optional.has(i) == meeting.is_optional }
-  all = match planner.plan(rest, edit effort) {
+  all = match planner.verdict(rest, full_effort) {
     :planned(blocks) => useful_part(week, Skip { meetings: optional, blocks })
     :impossible(stretches) => return :still_overloaded(stretches)
     :fragmented(_) | :not_found(_) => return :still_no_plan
   }
 
   // Keeping the short meetings tends to skip the fewest, and keeping the long ones the least time.
+  // Between them, the two leave half of the budget for settling which meetings are needed.
+  var budget = Budget(total_effort)
+  per_order = total_effort / 4
   by_length = all.meetings.sorted_by(i => week.meetings[i].span.length())
-  var for_fewest = budget / 4, for_briefest = budget / 4
-  fewest = keep_in_batches(week, all, by_length, edit for_fewest)
-  briefest = keep_in_batches(week, all, by_length.reversed(), edit for_briefest)
+  fewest = budget.lend(per_order, (edit loan) => keep_in_batches(week, all, by_length, edit loan))
+  briefest = budget.lend(per_order, (edit loan) => {
+    keep_in_batches(week, all, by_length.reversed(), edit loan)
+  })
+
   var best = if cost(week, briefest) < cost(week, fewest) { briefest } else { fewest }
 
   // Only a full search settles it, but the shorter ones find most of the needless meetings sooner.
-  var effort_left = budget / 2 + for_fewest + for_briefest
-  _ = keep_one_by_one(week, edit best, short_search, edit effort_left)
-  _ = keep_one_by_one(week, edit best, medium_search, edit effort_left)
-  is_settled = keep_one_by_one(week, edit best, full_effort, edit effort_left)
+  _ = keep_one_by_one(week, edit best, short_search, edit budget)
+  _ = keep_one_by_one(week, edit best, medium_search, edit budget)
+  is_settled = keep_one_by_one(week, edit best, full_effort, edit budget)
   :enough(best, is_settled)
 }
 
@@ -129,15 +132,15 @@ fn useful_part(week: Week, skip: Skip) -> Skip {
 
 // Takes meetings off the list, in this order, as long as a short search still finds a plan. It
 // tries a batch at a time, and halves one that doesn't fit.
-fn keep_in_batches(week: Week, all: Skip, order: [Int], edit effort_left: Int) -> Skip {
+fn keep_in_batches(week: Week, all: Skip, order: [Int], edit budget: Budget) -> Skip {
   claim if is_enough(week, all) { is_enough(week, result) }
   claim if each_frees_time(week, all.meetings) { each_frees_time(week, result.meetings) }
 
   var best = all, batches: List<List<Int>> = [copy order]
-  while effort_left > 0 and batches.pop() is some(batch) {
+  while not budget.is_used_up() and batches.pop() is some(batch) {
     kept = Set.of(batch)
     meetings = best.meetings.filter(i => not kept.has(i))
-    if try_skipping(week, meetings, short_search, edit effort_left) is some(shorter) {
+    if try_skipping(week, meetings, short_search, edit budget) is some(shorter) {
       best = shorter
     } else if batch.size > 1 {
       batches.push(copy batch[batch.size / 2..])
@@ -150,7 +153,7 @@ fn keep_in_batches(week: Week, all: Skip, order: [Int], edit effort_left: Int) -
 
 // Takes meetings off the list until a search with the `allowed` effort finds no plan with any one
 // of them kept. Returns false if the effort runs out first.
-fn keep_one_by_one(week: Week, edit skip: Skip, allowed: Int, edit effort_left: Int) -> Bool {
+fn keep_one_by_one(week: Week, edit skip: Skip, allowed: Int, edit budget: Budget) -> Bool {
   claim if is_enough(week, old skip) { is_enough(week, skip) }
   claim if each_frees_time(week, old skip.meetings) { each_frees_time(week, skip.meetings) }
   claim if result {
@@ -162,9 +165,9 @@ fn keep_one_by_one(week: Week, edit skip: Skip, allowed: Int, edit effort_left: 
     invariant every i in skip.meetings { untried.has(i) or tried.has(i) }
     invariant every i in tried { is_needed(week, skip.meetings, i, allowed) }
 
-    if effort_left <= 0 { return false }
+    if budget.is_used_up() { return false }
     others = skip.meetings.filter(i => i != kept)
-    if try_skipping(week, others, allowed, edit effort_left) is some(shorter) {
+    if try_skipping(week, others, allowed, edit budget) is some(shorter) {
       skip = shorter
 
       // A search that missed a plan may find one in a tighter week, so each is tried again.
@@ -178,15 +181,14 @@ fn keep_one_by_one(week: Week, edit skip: Skip, allowed: Int, edit effort_left: 
   true
 }
 
-// Searches with the `allowed` effort, and takes all that this cost off `effort_left`.
-fn try_skipping(week: Week, meetings: [Int], allowed: Int, edit effort_left: Int) -> Skip? {
+// Searches with the `allowed` effort, and charges all that this cost to the budget.
+fn try_skipping(week: Week, meetings: [Int], allowed: Int, edit budget: Budget) -> Skip? {
   claim if result is some(skip) {
     every i in skip.meetings { meetings.has(i) }
   }
 
-  var effort = allowed
-  verdict = planner.plan(week.skipping(meetings), edit effort)
-  effort_left -= allowed - effort + planner.checking_effort(week)
+  verdict = budget.lend(allowed, (edit loan) => planner.plan(week.skipping(meetings), edit loan))
+  budget.spend(planner.checking_effort(week))
   :planned(blocks) = verdict else return none
   useful_part(week, Skip { meetings, blocks })
 }

@@ -1,10 +1,10 @@
 // Searches for a plan. Minimum lengths make this a packing problem, so it may miss one that exists.
 //
 // Each attempt fills the gaps in order of time, and backs up when a deadline can no longer hold.
-// Effort is counted and not timed, so the same week always gets the same answer.
 import random
 import ./choices
 import ./draft { Draft }
+import ./effort { Budget }
 import ./spans { Span }
 import ./stages { Stage }
 import ./week { Block, Task, Week }
@@ -14,7 +14,6 @@ pub type Outcome = found(List<Block>) | not_found(hardest: Int)
 
 type Search {
   draft: Draft,
-  effort_left: Int,
   // How many dead ends each task has caused.
   blame: List<Int>,
 }
@@ -60,64 +59,62 @@ fn step_effort(draft: Draft) -> Int { 40 + 2 * draft.tasks.size }
 
 fn fork_effort(draft: Draft, blocks: [Block]) -> Int { 100 + 8 * draft.tasks.size + blocks.size }
 
-// The first few attempts are made whatever the `effort`. A plan that's found with some effort is
+// The first few attempts are made whatever the budget. A plan that's found with some effort is
 // found with any more, too.
-pub fn find_plan(week: Week, edit effort: Int) -> Outcome {
-  var search = Search {
-    draft: Draft(week),
-    effort_left: effort - setup_effort(week),
-    blame: List.filled(week.tasks.size, 0),
-  }
-
-  outcome: Outcome = match search.try_in_order() {
+pub fn find_plan(week: Week, edit budget: Budget) -> Outcome {
+  budget.spend(setup_effort(week))
+  var search = Search { draft: Draft(week), blame: List.filled(week.tasks.size, 0) }
+  match search.try_in_order(edit budget) {
     :complete => :found(search.draft.blocks)
     :exhausted => :not_found(search.hardest())
-    :gave_up => plan_hardest_first(week, search.hardest(), edit search.effort_left)
-      else search.try_at_random()
+    :gave_up =>
+      plan_hardest_first(week, search.hardest(), edit budget) else search.try_at_random(edit budget)
   }
-
-  effort = search.effort_left
-  outcome
 }
 
 fn Search.hardest(self) -> Int {
   @blame.find_max_by(count => count) else panic("no tasks need no blocks")
 }
 
-fn Search.try_in_order(edit self) -> Ending {
+fn Search.try_in_order(edit self, edit budget: Budget) -> Ending {
   for leads in leads_in_order {
     if leads.groundwork > 0 and not @draft.is_groundwork.has(true) { continue }
-    if @attempt(@ranks(leads), none, dead_ends_per_attempt) is :complete { return :complete }
+    if @attempt(@ranks(leads), none, dead_ends_per_attempt, edit budget) is :complete {
+      return :complete
+    }
   }
 
   // This settles a week either way, but only if it's so small that no shortlist leaves a task out.
-  ending = @attempt(@ranks(Leads {}), @length_step(), 20 * dead_ends_per_attempt)
+  ending = @attempt(@ranks(Leads {}), @length_step(), 20 * dead_ends_per_attempt, edit budget)
   is_small = @draft.tasks.size <= choices.shortlist_size
   if ending is :complete or (ending is :exhausted and is_small) { return ending }
-  @try_longest_first()
+  @try_longest_first(edit budget)
 }
 
 // A small task that's urgent starts as soon as it may, which can cut up the very gap that a long
 // one needs, day after day. This attempt has it wait for as long as it can.
-fn Search.try_longest_first(edit self) -> Ending {
+fn Search.try_longest_first(edit self, edit budget: Budget) -> Ending {
   free = @draft.clocks.free
   may_cut_a_gap = @draft.tasks.any(task => {
     free.spans.get(free.position(task.not_before)) is some(gap) and gap.start < task.not_before
   })
 
   if not may_cut_a_gap { return :gave_up }
-  ending = @attempt(@ranks(Leads {}), none, dead_ends_per_attempt, is_longest_first: true)
+  ending =
+    @attempt(@ranks(Leads {}), none, dead_ends_per_attempt, edit budget, is_longest_first: true)
   if ending is :complete { :complete } else { :gave_up }
 }
 
-fn Search.try_at_random(edit self) -> Outcome {
+fn Search.try_at_random(edit self, edit budget: Budget) -> Outcome {
   var rng = random.new(1)
   length_step = @length_step()
-  while @effort_left > 0 {
+  while not budget.is_used_up() {
     spread = 30 << rng.below(10)  // It can swap tasks that are due weeks apart.
     ranks = @ranks(Leads { focus: rng.below(spread) }).map(rank => rank + rng.below(spread))
     step = if rng.below(2) == 0 { some(length_step) } else { none }
-    if @attempt(ranks, step, dead_ends_per_attempt) is :complete { return :found(@draft.blocks) }
+    if @attempt(ranks, step, dead_ends_per_attempt, edit budget) is :complete {
+      return :found(@draft.blocks)
+    }
   }
 
   :not_found(@hardest())
@@ -127,18 +124,18 @@ fn Search.try_at_random(edit self) -> Outcome {
 // joins it, and so on. With the easy tasks in the way, an attempt would try them in every order,
 // and never get back to a gap that it gave to the wrong task days before. It's none if no easy ones
 // are left.
-fn plan_hardest_first(week: Week, hardest: Int, edit effort: Int) -> Outcome? {
+fn plan_hardest_first(week: Week, hardest: Int, edit budget: Budget) -> Outcome? {
   var is_first = List.filled(week.tasks.size, false), next = hardest
-  while effort > 0 {
+  while not budget.is_used_up() {
     stages.choose(week, next, edit is_first)
     if not is_first.has(false) { return none }
-    first = match plan_stage(Stage(week, is_first, []), effort, edit effort) {
+    first = match plan_stage(Stage(week, is_first, []), budget.left(), edit budget) {
       :found(blocks) => blocks
       :not_found(task) => return :not_found(task)  // More tasks wouldn't make it any easier.
     }
 
     second = Stage(week, is_first.map(is_in => not is_in), first)
-    match plan_stage(second, min(effort, second_stage_effort), edit effort) {
+    match plan_stage(second, min(budget.left(), second_stage_effort), edit budget) {
       :found(rest) => return :found((first + rest).sorted_by(block => block.start))
       :not_found(task) => next = task
     }
@@ -147,13 +144,9 @@ fn plan_hardest_first(week: Week, hardest: Int, edit effort: Int) -> Outcome? {
   :not_found(hardest)
 }
 
-// Searches with `allowed` of the `effort`. The outcome gives the tasks' positions in the whole
-// week.
-fn plan_stage(stage: Stage, allowed: Int, edit effort: Int) -> Outcome {
-  var left = allowed
-  outcome = find_plan(stage.week, edit left)
-  effort -= allowed - left
-  match outcome {
+// Searches with the `allowed` effort. The outcome gives the tasks' positions in the whole week.
+fn plan_stage(stage: Stage, allowed: Int, edit budget: Budget) -> Outcome {
+  match budget.lend(allowed, (edit loan) => find_plan(stage.week, edit loan)) {
     :found(blocks) =>
       :found(blocks.map(block => Block { ..block, task: stage.positions[block.task] }))
     :not_found(hardest) => :not_found(stage.positions[hardest])
@@ -204,20 +197,21 @@ fn Search.attempt(
   ranks: [Int],
   length_step: Int?,
   max_dead_ends: Int,
+  edit budget: Budget,
   is_longest_first: Bool = false,
 ) -> Ending {
   @draft.keep_first(0)
   var forks = List<Fork>(), seen = Set<u64>(), dead_ends = 0
   var now = @draft.windows.map(window => window.start).min() else return :complete
   while not @draft.is_complete() {
-    @effort_left -= step_effort(@draft)
+    budget.spend(step_effort(@draft))
     if @draft.late_task(now) is some(task) {
       @blame[task] += 1
     } else if seen.add(@draft.fingerprint(now)) {
       room = @room_from(now)
       var blocks = choices.next_blocks(@draft, room, ranks, length_step)
       if is_longest_first { blocks.sort_by(block => (block.start, -block.work)) }
-      @effort_left -= fork_effort(@draft, blocks)
+      budget.spend(fork_effort(@draft, blocks))
       forks.push(Fork { room, block_count: @draft.blocks.size, blocks })
     }
 
@@ -229,7 +223,7 @@ fn Search.attempt(
     edit fork = forks.last() else return :exhausted
 
     // With every length to try, one dead end can take thousands of steps.
-    if dead_ends > max_dead_ends or (length_step is not none and @effort_left <= 0) {
+    if dead_ends > max_dead_ends or (length_step is not none and budget.is_used_up()) {
       return :gave_up
     }
 

@@ -6,16 +6,16 @@ import ./week { Meeting, Task }
 // Returns each block's task, start, warm-up and work.
 fn plan(gaps: [(Int, Int)], tasks: [Task]) -> List<(Int, Int, Int, Int)> {
   hours = gaps.map(((start, end)) => Span { start, end })
-  var effort = 0
+  var budget = Budget(0)
   :found(blocks) =
-    find_plan(Week { start: 0, hours, meetings: [], tasks }, edit effort) else return []
+    find_plan(Week { start: 0, hours, meetings: [], tasks }, edit budget) else return []
   blocks.map(block => (Int(block.task), block.start, block.warm_up, block.work))
 }
 
 // This judges the search alone, before the planner fills any idle time.
 fn finds_valid_plan(given: Week, allowed: Int = full_effort) -> Bool {
-  var effort = allowed
-  find_plan(given, edit effort) is :found(blocks) and validity.is_valid(given, blocks)
+  var budget = Budget(allowed)
+  find_plan(given, edit budget) is :found(blocks) and validity.is_valid(given, blocks)
 }
 
 fn chore(estimate: Int, due: Int) -> Task {
@@ -55,7 +55,7 @@ test "groundwork goes ahead of a chore that keeps any number of focus tasks out 
 
 test "in no attempt does groundwork's lead take it past focus work" (seed: u16) {
   given = samples.planted_week(seed, 10, 80)
-  search = Search { draft: Draft(given), effort_left: 0, blame: [] }
+  search = Search { draft: Draft(given), blame: [] }
   leads = each(leads_in_order)
   (plain, led) = (search.ranks(Leads { ..leads, groundwork: 0 }), search.ranks(leads))
   for i, task in given.tasks {
@@ -161,8 +161,8 @@ test "a plan that's found with some effort is found with more" {
     given = samples.choppy_week(seed, 10, 70)
     var plans = List<List<Block>>()
     for limit in [0, 300_000, 1_000_000, 3_000_000, 10_000_000] {
-      var effort = limit
-      if find_plan(given, edit effort) is :found(blocks) {
+      var budget = Budget(limit)
+      if find_plan(given, edit budget) is :found(blocks) {
         if plans.is_empty() and limit > 0 { found_late += 1 }
         plans.push(blocks)
       } else {
@@ -179,8 +179,8 @@ test "a plan that's found with some effort is found with more" {
 test "optional meetings that take no free time change nothing in the search" (seed: u16) {
   given = samples.mixed_week(seed, 5, 90)
   hidden = given.meetings.map(meeting => Meeting { ..meeting, is_optional: true })
-  var effort = 5_000_000, effort_with_hidden = 5_000_000
-  expect find_plan(Week { ..given, meetings: hidden + given.meetings }, edit effort_with_hidden)
-    == find_plan(given, edit effort)
-  expect effort_with_hidden == effort
+  var budget = Budget(5_000_000), budget_with_hidden = Budget(5_000_000)
+  expect find_plan(Week { ..given, meetings: hidden + given.meetings }, edit budget_with_hidden)
+    == find_plan(given, edit budget)
+  expect budget_with_hidden == budget
 }

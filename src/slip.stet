@@ -1,7 +1,7 @@
 // Finds deadlines to move, for a week that has no plan.
 import ./cheaper
 import ./deadlines { finds_plan_with, next_day_end, replacing }
-import ./effort { about_ten_seconds, full_effort, medium_search, short_search }
+import ./effort { Budget, about_ten_seconds, full_effort, medium_search, short_search }
 import ./horizon { Request }
 import ./notation { minutes_per_day }
 import ./overdue
@@ -16,7 +16,7 @@ pub data Slip { dues: List<Int>, week: Week, blocks: List<Block>, is_settled: Bo
 const few_tasks = 8
 
 // If the effort goes on one overdue task to no avail, the other moves get as much again.
-pub fn find(request: Request, budget: Int = about_ten_seconds) -> Slip? {
+pub fn find(request: Request, total_effort: Int = about_ten_seconds) -> Slip? {
   claim if result is some(found) { is_true(request, found) }
   claim if result is some(found) {
     planner.verdict(found.week, full_effort) == :planned(found.blocks)
@@ -50,10 +50,10 @@ pub fn find(request: Request, budget: Int = about_ten_seconds) -> Slip? {
     }
   }
 
-  var for_overdue = budget, effort_left = budget
+  var for_overdue = Budget(total_effort), budget = Budget(total_effort)
   alone = overdue.move_alone(request, edit for_overdue)
-  var dues = try (alone else move_any(request, edit effort_left))
-  is_settled = settle(request, edit dues, full_effort, edit effort_left)
+  var dues = try (alone else move_any(request, edit budget))
+  is_settled = settle(request, edit dues, full_effort, edit budget)
   if not deadlines.are_allowed(request, dues) { panic("a deadline was moved where it may not go") }
 
   week = deadlines.week_with(request, dues)
@@ -78,28 +78,29 @@ pub fn is_needed(request: Request, dues: [Int], task: Int, allowed: Int) -> Bool
 }
 
 // Moves all of the deadlines that may move, and then takes back as much of that as it can.
-fn move_any(request: Request, edit effort_left: Int) -> List<Int>? {
-  budget = effort_left
-  var for_loosest = budget / 4, for_putting_back = budget / 2
-  limits = try loosest(request, edit for_loosest)
+fn move_any(request: Request, edit budget: Budget) -> List<Int>? {
+  limits = try budget.lend(budget.total / 4, (edit loan) => loosest(request, edit loan))
 
   // If even those deadlines were hard to plan, a short search would fail with any others.
-  quick = (3 * (budget / 4 - for_loosest)).clamp(short_search, full_effort)
+  quick = (3 * budget.spent).clamp(short_search, full_effort)
   var dues = copy limits
-  put_back(request, edit dues, quick, edit for_putting_back)
-  effort_left = budget / 4 + for_loosest + for_putting_back
+  budget.lend(budget.total / 2, (edit loan) => put_back(request, edit dues, quick, edit loan))
 
   // With few tasks, the cheapest moves are within reach. With many, the effort is better spent on
   // making sure that each move is needed.
-  share = if deadlines.moved(request, limits).size <= few_tasks { budget / 8 } else { budget / 32 }
+  share = if deadlines.moved(request, limits).size <= few_tasks {
+    budget.total / 8
+  } else {
+    budget.total / 32
+  }
 
   // Only a full search settles it, but the shorter ones find most of what can be saved sooner.
   for allowed in [quick, max(quick, medium_search)] {
     is_fewer =
-      cheaper.improve(request, edit dues, :fewer_moves, limits, allowed, share, edit effort_left)
-    if is_fewer or allowed == quick { shorten(request, edit dues, allowed, edit effort_left) }
-    _ = cheaper.improve(request, edit dues, :less_delay, limits, allowed, share, edit effort_left)
-    _ = settle(request, edit dues, allowed, edit effort_left)
+      cheaper.improve(request, edit dues, :fewer_moves, limits, allowed, share, edit budget)
+    if is_fewer or allowed == quick { shorten(request, edit dues, allowed, edit budget) }
+    _ = cheaper.improve(request, edit dues, :less_delay, limits, allowed, share, edit budget)
+    _ = settle(request, edit dues, allowed, edit budget)
   }
 
   dues
@@ -107,15 +108,15 @@ fn move_any(request: Request, edit effort_left: Int) -> List<Int>? {
 
 // Moves every deadline that may move, far enough to give a plan. `--days` may reach centuries
 // ahead, which is slow to lay out, so this starts with a year past the last deadline.
-fn loosest(request: Request, edit effort_left: Int) -> List<Int>? {
+fn loosest(request: Request, edit budget: Budget) -> List<Int>? {
   written = deadlines.as_written(request)
   last = next_day_end(deadlines.last(request, written))
   var tried = written, days = 365
   loop {
     dues = deadlines.furthest(request, last + days * minutes_per_day)
     if dues == tried { return none }
-    if finds_plan_with(request, dues, full_effort, edit effort_left) { return dues }
-    if effort_left <= 0 { return none }
+    if finds_plan_with(request, dues, full_effort, edit budget) { return dues }
+    if budget.is_used_up() { return none }
     tried = dues
     days *= 2
   }
@@ -128,15 +129,15 @@ fn smallest_first(request: Request, dues: [Int]) -> List<Int> {
 
 // Puts deadlines back, as long as a search with the `allowed` effort still finds a plan. It tries a
 // batch at a time, and splits one that doesn't fit.
-fn put_back(request: Request, edit dues: List<Int>, allowed: Int, edit effort_left: Int) {
+fn put_back(request: Request, edit dues: List<Int>, allowed: Int, edit budget: Budget) {
   ahead =
     smallest_first(request, dues).filter(i => not request.tasks[i].is_overdue(request.ahead.start))
   var batches: List<List<Int>> = [ahead]
-  while effort_left > 0 and batches.pop() is some(batch) {
+  while not budget.is_used_up() and batches.pop() is some(batch) {
     if batch.is_empty() { continue }
     var fewer = copy dues
     for i in batch { fewer[i] = request.tasks[i].due }
-    obstacle = deadlines.obstacle(request, fewer, allowed, edit effort_left) else {
+    obstacle = deadlines.obstacle(request, fewer, allowed, edit budget) else {
       dues = fewer
       continue
     }
@@ -154,11 +155,11 @@ fn put_back(request: Request, edit dues: List<Int>, allowed: Int, edit effort_le
 
 // Brings the new deadlines as near as still gives a plan. It starts with all of them together,
 // and goes on by halves, so that none is left far off if the effort runs out.
-fn shorten(request: Request, edit dues: List<Int>, allowed: Int, edit effort_left: Int) {
+fn shorten(request: Request, edit dues: List<Int>, allowed: Int, edit budget: Budget) {
   var groups = Deque<List<Int>>()
   groups.push_back(smallest_first(request, dues))
   while groups.pop_front() is some(group) {
-    shorten_group(request, edit dues, group, allowed, edit effort_left)
+    shorten_group(request, edit dues, group, allowed, edit budget)
     if group.size > 1 {
       groups.push_back(copy group[..group.size / 2])
       groups.push_back(copy group[group.size / 2..])
@@ -172,15 +173,15 @@ fn shorten_group(
   edit dues: List<Int>,
   group: [Int],
   allowed: Int,
-  edit effort_left: Int,
+  edit budget: Budget,
 ) {
   nearest = group.map(i => (i, next_day_end(max(request.tasks[i].due, request.ahead.start))))
   var low = 0, high = nearest.map(((i, due)) => (dues[i] - due) / minutes_per_day).max() else return
-  while low < high and effort_left > 0 {
+  while low < high and not budget.is_used_up() {
     days = (low + high) / 2
     var nearer = copy dues
     for (i, due) in nearest { nearer[i] = min(dues[i], due + days * minutes_per_day) }
-    if finds_plan_with(request, nearer, allowed, edit effort_left) {
+    if finds_plan_with(request, nearer, allowed, edit budget) {
       dues = nearer
       high = days
     } else {
@@ -191,7 +192,7 @@ fn shorten_group(
 
 // Takes back moves and their last days, until a search with the `allowed` effort finds no plan with
 // any one of those taken back. Returns false if the effort runs out first.
-fn settle(request: Request, edit dues: List<Int>, allowed: Int, edit effort_left: Int) -> Bool {
+fn settle(request: Request, edit dues: List<Int>, allowed: Int, edit budget: Budget) -> Bool {
   claim if result {
     every i, due in dues {
       due == request.tasks[i].due or is_needed(request, dues, i, allowed)
@@ -215,8 +216,8 @@ fn settle(request: Request, edit dues: List<Int>, allowed: Int, edit effort_left
       if due == request.tasks[i].due { dues[i] == due and not untried.has(i) and not tried.has(i) }
     }
 
-    if effort_left <= 0 { return false }
-    if earlier_due(request, dues, task, allowed, edit effort_left) is some(due) {
+    if budget.is_used_up() { return false }
+    if earlier_due(request, dues, task, allowed, edit budget) is some(due) {
       dues[task] = due
 
       // A search that missed a plan may find one in a tighter week, so each is tried again.
@@ -237,18 +238,18 @@ fn earlier_due(
   dues: [Int],
   task: Int,
   allowed: Int,
-  edit effort_left: Int,
+  edit budget: Budget,
 ) -> Int? {
   claim (result is none) == is_needed(request, dues, task, allowed)
 
   was = request.tasks[task].due
   day_before = max(dues[task] - minutes_per_day, was)
-  if finds_plan_with(request, replacing(dues, task, day_before), allowed, edit effort_left) {
+  if finds_plan_with(request, replacing(dues, task, day_before), allowed, edit budget) {
     return day_before
   }
 
   if day_before > was
-      and finds_plan_with(request, replacing(dues, task, was), allowed, edit effort_left) {
+      and finds_plan_with(request, replacing(dues, task, was), allowed, edit budget) {
     return was
   }
 
