@@ -11,6 +11,15 @@ import ./timeline { Timeline }
 // For fewer moves, each goes as far as it may. For less delay, each goes a working day at a time.
 pub type Goal = fewer_moves | less_delay
 
+// How far to look.
+pub data Scope {
+  // The furthest that each deadline may move.
+  limits: [Int],
+  // The effort for one choice of deadlines, and for all that are tried toward one goal.
+  per_try: Int,
+  per_goal: Int,
+}
+
 // The fields are in order of importance. The lists are in the task file's order, and `lines` is
 // negated, so that a task that's lower in the file costs less.
 data Cost { moves: Int, delay: Int, lines: List<Int>, delays: List<Int> }
@@ -20,11 +29,9 @@ Cost is Ordered
 type Search {
   request: read Request,
   goal: Goal,
-  // The furthest that each deadline may move, and the working hours until then.
-  limits: [Int],
+  scope: Scope,
+  // The working hours until the last of the scope's limits.
   working: Timeline,
-  // The effort for each try.
-  allowed: Int,
   best: List<Int>,
   best_cost: Cost,
   // These deadlines stay where they are, since an earlier branch has tried moving them.
@@ -34,29 +41,26 @@ type Search {
 // One way to go on, which moves a task's deadline to `due`. It's new if the task hasn't moved yet.
 data Step { task: Int, due: Int, delay: Int, is_new: Bool, frees: Int }
 
-// Returns whether it changed `dues`. It stops at `share` of the effort.
+// Returns whether it changed `dues`.
 pub fn improve(
   request: Request,
   edit dues: List<Int>,
   goal: Goal,
-  limits: [Int],
-  allowed: Int,
-  share: Int,
+  scope: Scope,
   edit budget: Budget,
 ) -> Bool {
-  period = Span { start: request.ahead.start, end: deadlines.last(request, limits) }
+  period = Span { start: request.ahead.start, end: deadlines.last(request, scope.limits) }
   var search = Search {
     request,
     goal,
-    limits,
+    scope,
     working: Timeline(request.calendar.hours_in(period)),
-    allowed,
     best: dues,
     best_cost: cost(request, dues),
     is_held: List.filled(dues.size, false),
   }
 
-  budget.lend(share, (edit loan) => {
+  budget.lend(scope.per_goal, (edit loan) => {
     if goal is :less_delay { search.replace_one_by_one(edit loan) }
     search.explore(deadlines.as_written(request), edit loan)
   })
@@ -86,7 +90,7 @@ fn Search.replace_one_by_one(edit self, edit budget: Budget) {
 fn Search.explore(edit self, take dues: List<Int>, edit budget: Budget) {
   if budget.is_used_up() { return }
   spent = cost(@request, dues)
-  obstacle = deadlines.obstacle(@request, dues, @allowed, edit budget) else {
+  obstacle = deadlines.obstacle(@request, dues, @scope.per_try, edit budget) else {
     if spent < @best_cost {
       @best = dues
       @best_cost = spent
@@ -117,11 +121,11 @@ fn Search.step(self, dues: [Int], obstacle: Obstacle, task: Int) -> Step? {
   frees = obstacle.freed_by[task]
   if frees == 0 or @is_held[task] { return none }
   due = match @goal {
-    :fewer_moves => @limits[task]
+    :fewer_moves => @scope.limits[task]
     :less_delay => next_day_end((try @working.forward(dues[task], 1)) - 1)
   }
 
-  if not (dues[task] < due <= @limits[task]) { return none }
+  if not (dues[task] < due <= @scope.limits[task]) { return none }
   Step { task, due, delay: due - dues[task], is_new: dues[task] == @request.tasks[task].due, frees }
 }
 

@@ -13,6 +13,17 @@ import ./week { Block, Week }
 // if taking back any one move, or its last day, gives no plan.
 pub data Slip { dues: List<Int>, week: Week, blocks: List<Block>, is_settled: Bool }
 
+// A step of `move_any` may use one part in this many of the whole budget, so that a hard one leaves
+// some for the rest. Shortening and settling the moves may use all that's left.
+table Share      | parts: Int {
+  loosening      | 4
+  putting_back   | 2
+  improving_few  | 8
+  improving_many | 32
+}
+
+fn Share.of(self, budget: Budget) -> Int { budget.total / @parts }
+
 const few_tasks = 8
 
 // If the effort goes on one overdue task to no avail, the other moves get as much again.
@@ -79,31 +90,39 @@ pub fn is_needed(request: Request, dues: [Int], task: Int, allowed: Int) -> Bool
 
 // Moves all of the deadlines that may move, and then takes back as much of that as it can.
 fn move_any(request: Request, edit budget: Budget) -> List<Int>? {
-  limits = try budget.lend(budget.total / 4, (edit loan) => loosest(request, edit loan))
-
-  // If even those deadlines were hard to plan, a short search would fail with any others.
-  quick = (3 * budget.spent).clamp(short_search, full_effort)
-  var dues = copy limits
-  budget.lend(budget.total / 2, (edit loan) => put_back(request, edit dues, quick, edit loan))
-
-  // With few tasks, the cheapest moves are within reach. With many, the effort is better spent on
-  // making sure that each move is needed.
-  share = if deadlines.moved(request, limits).size <= few_tasks {
-    budget.total / 8
-  } else {
-    budget.total / 32
-  }
+  limits = try budget.lend(Share.loosening.of(budget), (edit loan) => loosest(request, edit loan))
+  quick = quick_search(budget.spent)
+  var dues = budget.lend(Share.putting_back.of(budget), (edit loan) => {
+    put_back(request, limits, quick, edit loan)
+  })
 
   // Only a full search settles it, but the shorter ones find most of what can be saved sooner.
-  for allowed in [quick, max(quick, medium_search)] {
-    is_fewer =
-      cheaper.improve(request, edit dues, :fewer_moves, limits, allowed, share, edit budget)
-    if is_fewer or allowed == quick { shorten(request, edit dues, allowed, edit budget) }
-    _ = cheaper.improve(request, edit dues, :less_delay, limits, allowed, share, edit budget)
-    _ = settle(request, edit dues, allowed, edit budget)
+  per_goal = improving_share(request, limits).of(budget)
+  for per_try in [quick, max(quick, medium_search)] {
+    scope = cheaper.Scope { limits, per_try, per_goal }
+    has_fewer_moves = cheaper.improve(request, edit dues, :fewer_moves, scope, edit budget)
+
+    // Putting back leaves the moved deadlines at their limits, and so does finding fewer moves.
+    // Otherwise they've been shortened already, which isn't worth redoing with slower tries.
+    has_quick_tries = per_try == quick
+    if has_fewer_moves or has_quick_tries { shorten(request, edit dues, per_try, edit budget) }
+
+    _ = cheaper.improve(request, edit dues, :less_delay, scope, edit budget)
+    _ = settle(request, edit dues, per_try, edit budget)
   }
 
   dues
+}
+
+// If even the loosest deadlines were hard to plan, a short search would fail with any others.
+fn quick_search(spent_on_loosest: Int) -> Int {
+  (3 * spent_on_loosest).clamp(short_search, full_effort)
+}
+
+// With few tasks that may move, the cheapest moves are within reach. With many, the effort is
+// better spent on making sure that each move is needed.
+fn improving_share(request: Request, limits: [Int]) -> Share {
+  if deadlines.moved(request, limits).size <= few_tasks { :improving_few } else { :improving_many }
 }
 
 // Moves every deadline that may move, far enough to give a plan. `--days` may reach centuries
@@ -129,7 +148,12 @@ fn smallest_first(request: Request, dues: [Int]) -> List<Int> {
 
 // Puts deadlines back, as long as a search with the `allowed` effort still finds a plan. It tries a
 // batch at a time, and splits one that doesn't fit.
-fn put_back(request: Request, edit dues: List<Int>, allowed: Int, edit budget: Budget) {
+fn put_back(
+  request: Request,
+  take dues: List<Int>,
+  allowed: Int,
+  edit budget: Budget,
+) -> List<Int> {
   ahead =
     smallest_first(request, dues).filter(i => not request.tasks[i].is_overdue(request.ahead.start))
   var batches: List<List<Int>> = [ahead]
@@ -151,6 +175,8 @@ fn put_back(request: Request, edit dues: List<Int>, allowed: Int, edit budget: B
       batches.push(copy batch[..batch.size / 2])
     }
   }
+
+  dues
 }
 
 // Brings the new deadlines as near as still gives a plan. It starts with all of them together,
