@@ -1,7 +1,19 @@
-// Lists the blocks that could come next in a gap, best first.
+// Lists the blocks that could come next in a gap, in the order to try them.
 import ./draft { Draft }
 import ./spans { Span }
 import ./week { Block }
+
+// How one attempt at a plan chooses its blocks.
+pub data Policy {
+  // The task with the lowest rank is the best.
+  ranks: List<Int>,
+  // If there's one, every multiple of it is tried as a length, and not just the likely ones.
+  length_step: Int? = none,
+  order: Order = :best_first,
+}
+
+// With :longest_first, blocks go by their start and then their length, and ranks only break ties.
+pub type Order = best_first | longest_first
 
 // A task that fits in the gap, from `start` until `latest_end`.
 data Candidate { task: Size, start: Int, latest_end: Int, warm_up: Int, minimum: Int, left: Int }
@@ -14,18 +26,35 @@ pub const shortlist_size = 6
 // slow.
 const max_blocks_ahead = 3
 
-// `room` is the part of a gap that's still ahead, and the task with the lowest of `ranks` is
-// preferred. With a `length_step`, every multiple of it is tried, and not just the likely lengths.
-pub fn next_blocks(draft: Draft, room: Span, ranks: [Int], length_step: Int?) -> List<Block> {
+// `room` is the part of a gap that's still ahead.
+pub fn next_blocks(draft: Draft, room: Span, policy: Policy) -> List<Block> {
   fitting = draft.by_deadline.filter_map(task => candidate_in(draft, room, task))
+  if fitting.is_empty() { return [] }
 
   // Among equals, the largest task that can be finished here goes first, since a split costs a
   // warm-up.
-  ranked = fitting.sorted_by(candidate => (ranks[candidate.task], -candidate.finishing_work()))
-  best = ranked.first() else return []
+  ranked =
+    fitting.sorted_by(candidate => (policy.ranks[candidate.task], -candidate.finishing_work()))
   candidates = shortlist(draft, ranked, fitting)
 
-  // If the best task isn't ready yet, another may fill the wait, but not run on into its time.
+  var blocks = longest_blocks(candidates, ranked, room)
+  for edit block in blocks { block.work = work_that_strands_nothing(draft, block) }
+
+  // A shorter block can be what leaves time for another task.
+  if policy.length_step is some(step) {
+    add_every_length(edit blocks, candidates, room, step)
+  } else {
+    add_handovers(edit blocks, candidates)
+  }
+
+  if policy.order is :longest_first { blocks.sort_by(block => (block.start, -block.work)) }
+  blocks
+}
+
+// Each candidate's longest block, after any that could fill the wait for it. If the best task isn't
+// ready yet, the blocks that stop in time for it come before those that run on.
+fn longest_blocks(candidates: [Candidate], ranked: [Candidate], room: Span) -> List<Block> {
+  best = ranked[0]
   var blocks = List<Block>()
   add_new(edit blocks, first_in_wait(ranked, room.start, best.start))
   for end in [best.start, room.end] {
@@ -38,24 +67,27 @@ pub fn next_blocks(draft: Draft, room: Span, ranks: [Int], length_step: Int?) ->
     }
   }
 
-  for edit block in blocks { block.work = work_that_strands_nothing(draft, block) }
+  blocks
+}
 
-  // A shorter block can be what leaves time for another task.
+// Adds each candidate's shorter blocks, from its minimum upward.
+fn add_every_length(edit blocks: List<Block>, candidates: [Candidate], room: Span, step: Int) {
   for candidate in candidates {
-    if length_step is some(step) {
-      longest = candidate.longest_until(room.end) else panic("a candidate fits in the room")
-      for work in candidate.minimum..longest.work by step {
-        if work <= candidate.left - candidate.minimum { blocks.push(Block { ..longest, work }) }
-      }
-    } else {
-      for other in candidates {
-        if other.task == candidate.task { continue }
-        for end in other.handover_times() { add_new(edit blocks, candidate.longest_until(end)) }
-      }
+    longest = candidate.longest_until(room.end) else panic("a candidate fits in the room")
+    for work in candidate.minimum..longest.work by step {
+      if work <= candidate.left - candidate.minimum { blocks.push(Block { ..longest, work }) }
     }
   }
+}
 
-  blocks
+// Adds the blocks that end just in time for another candidate to take over.
+fn add_handovers(edit blocks: List<Block>, candidates: [Candidate]) {
+  for candidate in candidates {
+    for other in candidates {
+      if other.task == candidate.task { continue }
+      for end in other.handover_times() { add_new(edit blocks, candidate.longest_until(end)) }
+    }
+  }
 }
 
 // A wait goes to the best of all the tasks that fit it, any wait for that one to the best that fits

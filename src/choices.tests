@@ -6,8 +6,8 @@ fn task(estimate: Int) -> Task { Task { name: "task", estimate, minimum: 20, due
 fn choices(tasks: [Task], length_step: Int? = none) -> List<(Int, Int, Int)> {
   room = Span { start: 0, end: 60 }
   given = Week { start: 0, hours: [room, Span { start: 100, end: 300 }], meetings: [], tasks }
-  next_blocks(Draft(given), room, List.filled_by(tasks.size, i => i), length_step)
-    .map(block => (Int(block.task), block.start, block.work))
+  policy = Policy { ranks: List.filled_by(tasks.size, i => i), length_step }
+  next_blocks(Draft(given), room, policy).map(block => (Int(block.task), block.start, block.work))
 }
 
 test "a block never leaves a remainder that's under the minimum" {

@@ -2,7 +2,7 @@
 //
 // Each attempt fills the gaps in order of time, and backs up when a deadline can no longer hold.
 import random
-import ./choices
+import ./choices { Policy }
 import ./draft { Draft }
 import ./effort { Budget }
 import ./spans { Span }
@@ -79,13 +79,13 @@ fn Search.hardest(self) -> Int {
 fn Search.try_in_order(edit self, edit budget: Budget) -> Ending {
   for leads in leads_in_order {
     if leads.groundwork > 0 and not @draft.is_groundwork.has(true) { continue }
-    if @attempt(@ranks(leads), none, dead_ends_per_attempt, edit budget) is :complete {
-      return :complete
-    }
+    policy = Policy { ranks: @ranks(leads) }
+    if @attempt(policy, dead_ends_per_attempt, edit budget) is :complete { return :complete }
   }
 
   // This settles a week either way, but only if it's so small that no shortlist leaves a task out.
-  ending = @attempt(@ranks(Leads {}), @length_step(), 20 * dead_ends_per_attempt, edit budget)
+  every_length = Policy { ranks: @ranks(Leads {}), length_step: @length_step() }
+  ending = @attempt(every_length, 20 * dead_ends_per_attempt, edit budget)
   is_small = @draft.tasks.size <= choices.shortlist_size
   if ending is :complete or (ending is :exhausted and is_small) { return ending }
   @try_longest_first(edit budget)
@@ -100,8 +100,8 @@ fn Search.try_longest_first(edit self, edit budget: Budget) -> Ending {
   })
 
   if not may_cut_a_gap { return :gave_up }
-  ending =
-    @attempt(@ranks(Leads {}), none, dead_ends_per_attempt, edit budget, is_longest_first: true)
+  policy = Policy { ranks: @ranks(Leads {}), order: :longest_first }
+  ending = @attempt(policy, dead_ends_per_attempt, edit budget)
   if ending is :complete { :complete } else { :gave_up }
 }
 
@@ -112,7 +112,8 @@ fn Search.try_at_random(edit self, edit budget: Budget) -> Outcome {
     spread = 30 << rng.below(10)  // It can swap tasks that are due weeks apart.
     ranks = @ranks(Leads { focus: rng.below(spread) }).map(rank => rank + rng.below(spread))
     step = if rng.below(2) == 0 { some(length_step) } else { none }
-    if @attempt(ranks, step, dead_ends_per_attempt, edit budget) is :complete {
+    policy = Policy { ranks, length_step: step }
+    if @attempt(policy, dead_ends_per_attempt, edit budget) is :complete {
       return :found(@draft.blocks)
     }
   }
@@ -192,14 +193,7 @@ fn Search.length_step(self) -> Int {
 }
 
 // If it returns :complete, the draft holds the plan.
-fn Search.attempt(
-  edit self,
-  ranks: [Int],
-  length_step: Int?,
-  max_dead_ends: Int,
-  edit budget: Budget,
-  is_longest_first: Bool = false,
-) -> Ending {
+fn Search.attempt(edit self, policy: Policy, max_dead_ends: Int, edit budget: Budget) -> Ending {
   @draft.keep_first(0)
   var forks = List<Fork>(), seen = Set<u64>(), dead_ends = 0
   var now = @draft.windows.map(window => window.start).min() else return :complete
@@ -209,8 +203,7 @@ fn Search.attempt(
       @blame[task] += 1
     } else if seen.add(@draft.fingerprint(now)) {
       room = @room_from(now)
-      var blocks = choices.next_blocks(@draft, room, ranks, length_step)
-      if is_longest_first { blocks.sort_by(block => (block.start, -block.work)) }
+      blocks = choices.next_blocks(@draft, room, policy)
       budget.spend(fork_effort(@draft, blocks))
       forks.push(Fork { room, block_count: @draft.blocks.size, blocks })
     }
@@ -223,7 +216,7 @@ fn Search.attempt(
     edit fork = forks.last() else return :exhausted
 
     // With every length to try, one dead end can take thousands of steps.
-    if dead_ends > max_dead_ends or (length_step is not none and budget.is_used_up()) {
+    if dead_ends > max_dead_ends or (policy.length_step is not none and budget.is_used_up()) {
       return :gave_up
     }
 
