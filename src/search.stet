@@ -43,7 +43,7 @@ const leads_in_order = [
 // An attempt that keeps backing up probably went wrong early on, so it's better to start again.
 const dead_ends_per_attempt = 100
 
-// The second stage of `plan_hardest_first` can give up early, since that only moves a task to the
+// The second stage of `try_hardest_first` can give up early, since that only moves a task to the
 // first.
 const second_stage_effort = 2_000_000
 
@@ -59,73 +59,60 @@ fn step_effort(draft: Draft) -> Int { 40 + 2 * draft.tasks.size }
 
 fn fork_effort(draft: Draft, blocks: [Block]) -> Int { 100 + 8 * draft.tasks.size + blocks.size }
 
-// The first few attempts are made whatever the budget. A plan that's found with some effort is
-// found with any more, too.
+// Tries each strategy in turn, until one has an outcome. Those that make the best plans come first,
+// and the first three are tried whatever the budget. A plan that's found with some effort is found
+// with any more, too.
 pub fn find_plan(week: Week, edit budget: Budget) -> Outcome {
   budget.spend(setup_effort(week))
   var search = Search { draft: Draft(week), blame: List.filled(week.tasks.size, 0) }
-  match search.try_in_order(edit budget) {
-    :complete => :found(search.draft.blocks)
-    :exhausted => :not_found(search.hardest())
-    :gave_up =>
-      plan_hardest_first(week, search.hardest(), edit budget) else search.try_at_random(edit budget)
-  }
+  search.try_focus_first(edit budget)
+    else search.try_every_length(edit budget)
+    else search.try_longest_first(edit budget)
+    else try_hardest_first(week, search.hardest(), edit budget)
+    else search.try_at_random(edit budget)
 }
 
 fn Search.hardest(self) -> Int {
   @blame.find_max_by(count => count) else panic("no tasks need no blocks")
 }
 
-fn Search.try_in_order(edit self, edit budget: Budget) -> Ending {
+// Puts focus work ahead of the other tasks, by less in each attempt, and at last not at all.
+fn Search.try_focus_first(edit self, edit budget: Budget) -> Outcome? {
   for leads in leads_in_order {
     if leads.groundwork > 0 and not @draft.is_groundwork.has(true) { continue }
-    policy = Policy { ranks: @ranks(leads) }
-    if @attempt(policy, dead_ends_per_attempt, edit budget) is :complete { return :complete }
+    if @try_once(Policy { ranks: @ranks(leads) }, edit budget) is some(found) { return found }
   }
 
-  // This settles a week either way, but only if it's so small that no shortlist leaves a task out.
-  every_length = Policy { ranks: @ranks(Leads {}), length_step: @length_step() }
-  ending = @attempt(every_length, 20 * dead_ends_per_attempt, edit budget)
-  is_small = @draft.tasks.size <= choices.shortlist_size
-  if ending is :complete or (ending is :exhausted and is_small) { return ending }
-  @try_longest_first(edit budget)
+  none
+}
+
+// This settles a week either way, but only if it's so small that no shortlist leaves a task out.
+fn Search.try_every_length(edit self, edit budget: Budget) -> Outcome? {
+  policy = Policy { ranks: @ranks(Leads {}), length_step: @length_step() }
+  match @attempt(policy, 20 * dead_ends_per_attempt, edit budget) {
+    :complete => :found(@draft.blocks)
+    :exhausted if @draft.tasks.size <= choices.shortlist_size => :not_found(@hardest())
+    :exhausted | :gave_up => none
+  }
 }
 
 // A small task that's urgent starts as soon as it may, which can cut up the very gap that a long
 // one needs, day after day. This attempt has it wait for as long as it can.
-fn Search.try_longest_first(edit self, edit budget: Budget) -> Ending {
+fn Search.try_longest_first(edit self, edit budget: Budget) -> Outcome? {
   free = @draft.clocks.free
   may_cut_a_gap = @draft.tasks.any(task => {
     free.spans.get(free.position(task.not_before)) is some(gap) and gap.start < task.not_before
   })
 
-  if not may_cut_a_gap { return :gave_up }
-  policy = Policy { ranks: @ranks(Leads {}), order: :longest_first }
-  ending = @attempt(policy, dead_ends_per_attempt, edit budget)
-  if ending is :complete { :complete } else { :gave_up }
-}
-
-fn Search.try_at_random(edit self, edit budget: Budget) -> Outcome {
-  var rng = random.new(1)
-  length_step = @length_step()
-  while not budget.is_used_up() {
-    spread = 30 << rng.below(10)  // It can swap tasks that are due weeks apart.
-    ranks = @ranks(Leads { focus: rng.below(spread) }).map(rank => rank + rng.below(spread))
-    step = if rng.below(2) == 0 { some(length_step) } else { none }
-    policy = Policy { ranks, length_step: step }
-    if @attempt(policy, dead_ends_per_attempt, edit budget) is :complete {
-      return :found(@draft.blocks)
-    }
-  }
-
-  :not_found(@hardest())
+  if not may_cut_a_gap { return none }
+  @try_once(Policy { ranks: @ranks(Leads {}), order: :longest_first }, edit budget)
 }
 
 // Plans the hardest task alone, and the rest around it. If they don't fit, the hardest of those
 // joins it, and so on. With the easy tasks in the way, an attempt would try them in every order,
 // and never get back to a gap that it gave to the wrong task days before. It's none if no easy ones
 // are left.
-fn plan_hardest_first(week: Week, hardest: Int, edit budget: Budget) -> Outcome? {
+fn try_hardest_first(week: Week, hardest: Int, edit budget: Budget) -> Outcome? {
   var is_first = List.filled(week.tasks.size, false), next = hardest
   while not budget.is_used_up() {
     stages.choose(week, next, edit is_first)
@@ -152,6 +139,26 @@ fn plan_stage(stage: Stage, allowed: Int, edit budget: Budget) -> Outcome {
       :found(blocks.map(block => Block { ..block, task: stage.positions[block.task] }))
     :not_found(hardest) => :not_found(stage.positions[hardest])
   }
+}
+
+// Shuffles the ranks for each attempt, until the budget is used up.
+fn Search.try_at_random(edit self, edit budget: Budget) -> Outcome {
+  var rng = random.new(1)
+  step = @length_step()
+  while not budget.is_used_up() {
+    spread = 30 << rng.below(10)  // It can swap tasks that are due weeks apart.
+    ranks = @ranks(Leads { focus: rng.below(spread) }).map(rank => rank + rng.below(spread))
+    length_step = if rng.below(2) == 0 { some(step) } else { none }
+    if @try_once(Policy { ranks, length_step }, edit budget) is some(found) { return found }
+  }
+
+  :not_found(@hardest())
+}
+
+// Makes one attempt of the usual length. It's none if that finds no plan.
+fn Search.try_once(edit self, policy: Policy, edit budget: Budget) -> Outcome? {
+  ending = @attempt(policy, dead_ends_per_attempt, edit budget)
+  if ending is :complete { :found(@draft.blocks) } else { none }
 }
 
 // Ranks each task by the free time before its deadline.
