@@ -4,13 +4,17 @@
 // task could use. Work only moves earlier here, so no deadline or later task can suffer.
 import ./draft { Draft }
 import ./spans { Span }
-import ./week { Block, Week }
+import ./week { Block, Task, Week }
 
 // One pass through a plan in order of time. The draft has the blocks that are behind it.
 type Sweep { draft: Draft, ahead: List<Block> }
 
 // A new block, and what it leaves of those at some positions in `ahead`, which may be no work.
 data Move { block: Block, leaves: List<(Int, Block)> }
+
+// A task's first block, at a position in `ahead`, as it would be with another in front of it. It
+// then has a warm-up, and `displaced` is the work that this leaves no room for.
+data Overtaken { at: Int, block: Block, displaced: Int }
 
 // The plan has to be valid. In the result, no block or part of one could move to empty time that's
 // earlier, unless that added at least as much warm-up as the work that it moved.
@@ -97,13 +101,12 @@ fn Sweep.move_to(self, empty: Span, at: Int) -> Move? {
   time = end - start - warm_up
   if time < minimum and not extends { return none }
 
+  // Work that the task's first block can no longer hold joins the work to move.
   var leaves = List<(Int, Block)>()
-  if not extends and warm_up < source.warm_up {
-    first = @ahead.find_where(block => block.task == task) else panic("the source is one")
-    overtaken = @with_warm_up(first)
-    if overtaken.work < minimum { return none }
-    source.work += @ahead[first].work - overtaken.work
-    leaves.push((first, overtaken))
+  if not extends and @would_overtake_first(source) {
+    first = try @overtaken_first(task)
+    source.work += first.displaced
+    leaves.push((first.at, first.block))
   }
 
   work = if source.work <= time { source.work } else { min(time, source.work - minimum) }
@@ -113,12 +116,20 @@ fn Sweep.move_to(self, empty: Span, at: Int) -> Move? {
   Move { block: Block { task, start, warm_up, work }, leaves }
 }
 
-// A task's first block, as it would be with another ahead of it. It gives up whatever work its
-// warm-up leaves no room for.
-fn Sweep.with_warm_up(self, at: Int) -> Block {
-  block = @ahead[at]
+// Whether work from this block would go ahead of its task's first, and so cost that one a warm-up.
+// If the task's next block has no warm-up and this one has, the first is still to come.
+fn Sweep.would_overtake_first(self, source: Block) -> Bool {
+  @draft.next_warm_up(source.task) < source.warm_up
+}
+
+// It's none if the block would be left with less than the task's minimum.
+fn Sweep.overtaken_first(self, task: Int) -> Overtaken? {
+  at = @ahead.find_where(block => block.task == task) else panic("its first block is still to come")
+  first = @ahead[at]
   free = @draft.clocks.free
-  warm_up = @draft.tasks[block.task].warm_up
-  end = min(free.spans[free.position(block.start)].end, @ahead[at + 1].start)
-  Block { ..block, warm_up, work: min(block.work, end - block.start - warm_up) }
+  Task { minimum, warm_up, .. } = @draft.tasks[task]
+  end = min(free.spans[free.position(first.start)].end, @ahead[at + 1].start)
+  work = min(first.work, end - first.start - warm_up)
+  if work < minimum { return none }
+  Overtaken { at, block: Block { ..first, warm_up, work }, displaced: first.work - work }
 }
