@@ -99,9 +99,11 @@ pub fn Draft.keep_first(edit self, count: Int) {
 // Returns a task whose deadline can no longer hold, if the time up to `now` is spent. It errs on
 // the side of hope, so none doesn't mean that the plan can be finished.
 pub fn Draft.late_task(self, now: Int) -> Int? {
+  // Urgent tasks tend to be finished first, so passing over them once saves each tier the trouble.
+  first_unfinished = try @by_deadline.find_where(task => @left[task] != 0)
   for tier in @tiers {
     var needed = 0, known_free = 0
-    for task in @by_deadline {
+    for task in @by_deadline[first_unfinished..] {
       if @left[task] == 0 or @tasks[task].minimum < tier.shortest { continue }
       needed += @left[task] + @next_warm_up(task)
       if needed <= known_free { continue }  // A later deadline has at least as much time before it.
